@@ -1,0 +1,49 @@
+// Wichmann's rulers, which give a cover of any size with about sqrt(1.5 * size) marks.
+//
+// A ruler that measures every length up to half the circle is a cover, because no two positions
+// are further apart than that. See B. Wichmann, "A note on restricted difference bases" (1963).
+
+import ../blocks { Count }
+
+// The ruler W(r, s), in the paper's letters: r shapes its two ends, and s counts the long gaps
+// between them.
+data Ruler { r: Int, s: Int }
+
+pub fn marks(size: Count) -> List<Count> {
+  require size >= 1
+
+  claim every mark in result { mark < size }
+
+  var marks: List<Count> = [0], position = 0
+  for (gap, times) in with_fewest_marks(size / 2).gaps() {
+    for _ in 0..times {
+      position = (position + gap).floor_mod(size)
+      marks.push(position)
+    }
+  }
+
+  marks
+}
+
+fn with_fewest_marks(length: Count) -> Ruler {
+  var best = reaching(length, 0)
+  for r in 1..=length.isqrt() {
+    ruler = reaching(length, r)
+    if ruler.mark_count() < best.mark_count() { best = ruler }
+  }
+
+  best
+}
+
+// The shortest ruler with these ends that has at least this length.
+fn reaching(length: Count, r: Int) -> Ruler {
+  ends = 4 * r * r + 8 * r + 3
+  Ruler { r, s: max(length - ends, 0).ceil_div(4 * r + 3) }
+}
+
+fn Ruler.mark_count(self) -> Int { 4 * @r + @s + 3 }
+
+// Each gap between neighboring marks, and how many times in a row it comes.
+fn Ruler.gaps(self) -> [(Int, Int); 6] {
+  [(1, @r), (@r + 1, 1), (2 * @r + 1, @r), (4 * @r + 3, @s), (2 * @r + 2, @r + 1), (1, @r)]
+}
