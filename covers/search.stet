@@ -22,8 +22,11 @@ pub fn marks(size: SmallSize) -> List<Count> {
 
 // Tries to measure the missing distances, which have a bit each, by adding some higher marks. If it
 // can't, it leaves the marks as they were.
-fn extend(edit marks: List<Count>, spare: Int, missing: u64, size: SmallSize) -> Bool {
+fn extend(edit marks: List<Count>, spare: Size, missing: u64, size: SmallSize) -> Bool {
+  decreases spare
+
   if missing == 0 { return true }
+  if spare == 0 { return false }
 
   // Each new mark measures at most one distance with each mark before it.
   if missing.count_ones() > spare * marks.size + spare * (spare - 1) / 2 { return false }
@@ -33,6 +36,8 @@ fn extend(edit marks: List<Count>, spare: Int, missing: u64, size: SmallSize) ->
     for mark in marks { measured |= u64(1) << min(next - mark, size - (next - mark)) }
 
     marks.push(next)
+
+    // allow(deep-input): there's a level for each mark, and no size here needs more than 9.
     if extend(edit marks, spare - 1, missing & ~measured, size) { return true }
     _ = marks.pop()
   }
