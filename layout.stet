@@ -1,0 +1,109 @@
+// Deals the pairs among the workers, as they stand before any has dropped out.
+//
+// There's a block for each worker, and the blocks are set in a circle. Worker w holds the cover's
+// offsets, rotated by w. For each distance, it compares the two of its blocks that the cover names.
+// So as w goes around the circle, every two blocks at that distance meet once.
+
+import ./blocks { Blocks, Count, Span }
+import ./covers/choose
+import ./covers/cover { Cover, ahead, behind }
+import ./tile { Pair, Tile }
+
+pub type Layout { pub readonly blocks: Blocks, pub readonly cover: Cover }
+  claim @blocks.block_count == @cover.size
+
+// A worker has one tile for each distance from 0 to half the circle.
+pub data Slot { worker: Count, distance: Count }
+
+pub fn Layout.new(item_count: Count, worker_count: Count) -> Layout {
+  require worker_count >= 1
+
+  claim result.item_count() == item_count and result.worker_count() == worker_count
+
+  Layout {
+    blocks: Blocks { item_count, block_count: worker_count },
+    cover: choose.small_cover(worker_count),
+  }
+}
+
+pub fn Layout.item_count(self) -> Count { @blocks.item_count }
+
+pub fn Layout.worker_count(self) -> Count { @blocks.block_count }
+
+pub fn Layout.tiles_per_worker(self) -> Count { @worker_count() / 2 + 1 }
+
+pub fn Layout.has_pair(self, pair: Pair) -> Bool { pair.first < pair.second < @item_count() }
+
+pub fn Layout.blocks_of(self, worker: Count) -> List<Count> {
+  require worker < @worker_count()
+
+  @cover.offsets.map(offset => ahead(worker, offset, @worker_count()))
+}
+
+pub fn Layout.holds(self, worker: Count, block: Count) -> Bool {
+  require worker < @worker_count(), block < @worker_count()
+
+  @cover.offsets.has(behind(block, worker, @worker_count()))
+}
+
+pub fn Layout.tile(self, worker: Count, distance: Count) -> Tile {
+  require worker < @worker_count(), distance < @tiles_per_worker()
+
+  from = ahead(worker, @cover.anchors[distance], @worker_count())
+  to = ahead(from, distance, @worker_count())
+  low = @blocks.span(min(from, to))
+  high = @blocks.span(max(from, to))
+
+  // Opposite blocks are the same distance apart both ways, so they meet at two workers, who take
+  // half of the pairs each.
+  firsts = if 2 * distance != @worker_count() {
+    low
+  } else if from < to {
+    Span { ..low, end: middle(low) }
+  } else {
+    Span { ..low, start: middle(low) }
+  }
+
+  Tile { firsts, seconds: high }
+}
+
+// Finds the tile that has a pair.
+pub fn Layout.slot_of(self, pair: Pair) -> Slot {
+  require @has_pair(pair)
+
+  claim result.worker < @worker_count() and result.distance < @tiles_per_worker()
+  claim @tile(result.worker, result.distance).has(pair)
+  claim @holds(result.worker, @blocks.block_of(pair.first))
+  claim @holds(result.worker, @blocks.block_of(pair.second))
+
+  low = @blocks.block_of(pair.first)
+  high = @blocks.block_of(pair.second)
+  upward = high - low
+  downward = @worker_count() - upward
+  starts_low = if upward == downward {
+    pair.first < middle(@blocks.span(low))
+  } else {
+    upward < downward
+  }
+
+  (from, distance) = if starts_low { (low, upward) } else { (high, downward) }
+  Slot { worker: behind(from, @cover.anchors[distance], @worker_count()), distance }
+}
+
+fn middle(span: Span) -> Count { span.start + span.size() / 2 }
+
+// A pair is in no tile but the one that `slot_of` finds.
+pub proof fn tiles_are_disjoint(layout: Layout, worker: Count, distance: Count, pair: Pair) {
+  require worker < layout.worker_count(), distance < layout.tiles_per_worker()
+  require layout.tile(worker, distance).has(pair)
+
+  claim layout.has_pair(pair) and layout.slot_of(pair) == Slot { worker, distance }
+
+  from = ahead(worker, layout.cover.anchors[distance], layout.worker_count())
+  to = ahead(from, distance, layout.worker_count())
+  prove layout.blocks.span(min(from, to)).has(pair.first)
+  prove layout.blocks.span(max(from, to)).has(pair.second)
+  prove layout.has_pair(pair)
+  prove layout.blocks.block_of(pair.first) == min(from, to)
+  prove layout.blocks.block_of(pair.second) == max(from, to)
+}
