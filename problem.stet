@@ -1,0 +1,24 @@
+// Why a call was refused. A call that's refused changes nothing.
+
+import ./blocks { max_count }
+
+pub type Problem =
+  | bad_item_count(Int)
+  | bad_worker_count(Int)
+  | no_such_item(Int)
+  | no_such_worker(Int)
+  | same_item(Int)
+  | bad_position(Int)
+
+Problem is Shown {
+  fn text(self) -> Text {
+    match self {
+      :bad_item_count(count) => "the item count has to be from 0 to {max_count}, but is {count}"
+      :bad_worker_count(count) => "the worker count has to be from 1 to {max_count}, but is {count}"
+      :no_such_item(item) => "the plan has no item {item}"
+      :no_such_worker(worker) => "the plan has no worker {worker}"
+      :same_item(item) => "item {item} isn't compared with itself"
+      :bad_position(position) => "position {position} is outside the worker's walk"
+    }
+  }
+}
