@@ -7,13 +7,13 @@ pub module
 
 import ./blocks { max_count }
 import ./layout { Layout }
+import ./ledger { Ledger }
 import ./problem
-import ./run { Run, total_size }
+import ./run { total_size }
 import ./tile
 import ./walk as walks
 
 pub type Count = blocks.Count
-
 pub type Pair = tile.Pair
 pub type Problem = problem.Problem
 pub type Walk = walks.Walk
@@ -23,39 +23,41 @@ pub data Block { index: Int, start: Int, end: Int }
 
 // Says who holds which items, and who compares which pairs. It depends only on the calls that made
 // it, so each machine can work out its own copy.
-pub type Plan { layout: Layout }
+pub type Plan { ledger: Ledger }
 
 pub fn Plan.new(item_count: Int, worker_count: Int) -> Plan fails Problem {
   if not 0 <= item_count <= max_count { fail Problem.bad_item_count(item_count) }
   if not 1 <= worker_count <= max_count { fail Problem.bad_worker_count(worker_count) }
-  Plan { layout: Layout.new(item_count, worker_count) }
+  Plan { ledger: Ledger.new(Layout.new(item_count, worker_count)) }
 }
 
-pub fn Plan.item_count(self) -> Int { @layout.item_count() }
+pub fn Plan.item_count(self) -> Int { @ledger.layout.item_count() }
 
-pub fn Plan.worker_count(self) -> Int { @layout.worker_count() }
+pub fn Plan.worker_count(self) -> Int { @ledger.layout.worker_count() }
 
 // The pattern, in order. Worker w starts with block (w + offset) % worker_count for each offset.
-pub fn Plan.offsets(self) -> List<Int> { @layout.cover.offsets.map(offset => Int(offset)).sorted() }
+pub fn Plan.offsets(self) -> List<Int> {
+  @ledger.layout.cover.offsets.map(offset => Int(offset)).sorted()
+}
 
 // The blocks that a worker has to hold, in order. Blocks with no items are left out.
 pub fn Plan.blocks(self, worker: Int) -> List<Block> fails Problem {
-  @described(@layout.blocks_of(@checked_worker(worker)))
+  @described(@ledger.blocks(@checked_worker(worker)))
 }
 
 // The block that an item is in.
 pub fn Plan.block_of(self, item: Int) -> Block fails Problem {
-  @block(@layout.blocks.block_of(@checked_item(item)))
+  @block(@ledger.layout.blocks.block_of(@checked_item(item)))
 }
 
 // The length of a worker's whole walk, worked out without walking it.
 pub fn Plan.pair_count(self, worker: Int) -> Int fails Problem {
-  total_size(@runs(@checked_worker(worker)))
+  total_size(@ledger.runs(@checked_worker(worker)))
 }
 
 // A walk through a worker's pairs. To resume one, pass the `position` that it had reached.
 pub fn Plan.walk(self, worker: Int, from: Int = 0) -> Walk fails Problem {
-  runs = @runs(@checked_worker(worker))
+  runs = @ledger.runs(@checked_worker(worker))
   if not 0 <= from <= total_size(runs) { fail Problem.bad_position(from) }
   walks.resume(runs, from)
 }
@@ -65,11 +67,7 @@ pub fn Plan.owner(self, a: Int, b: Int) -> Int fails Problem {
   one = @checked_item(a)
   other = @checked_item(b)
   if one == other { fail Problem.same_item(one) }
-  @layout.slot_of(Pair { first: min(one, other), second: max(one, other) }).worker
-}
-
-fn Plan.runs(self, worker: Count) -> List<Run> {
-  List.filled_by(@layout.tiles_per_worker(), distance => Run.whole(@layout.tile(worker, distance)))
+  @ledger.owner(Pair { first: min(one, other), second: max(one, other) })
 }
 
 fn Plan.checked_worker(self, worker: Int) -> Count {
@@ -81,7 +79,7 @@ fn Plan.checked_item(self, item: Int) -> Count {
 }
 
 fn Plan.block(self, index: Count) -> Block {
-  span = @layout.blocks.span(index)
+  span = @ledger.layout.blocks.span(index)
   Block { index, start: span.start, end: span.end }
 }
 

@@ -7,6 +7,7 @@
 import ./blocks { Blocks, Count, Span }
 import ./covers/choose
 import ./covers/cover { Cover, ahead, behind }
+import ./run { Run }
 import ./tile { Pair, Tile }
 
 pub type Layout { pub readonly blocks: Blocks, pub readonly cover: Cover }
@@ -44,6 +45,17 @@ pub fn Layout.holds(self, worker: Count, block: Count) -> Bool {
   require worker < @worker_count(), block < @worker_count()
 
   @cover.offsets.has(behind(block, worker, @worker_count()))
+}
+
+pub fn Layout.runs(self, worker: Count) -> List<Run> {
+  require worker < @worker_count()
+
+  List.filled_by(@tiles_per_worker(), distance => Run.whole(@tile(worker, distance)))
+}
+
+// The run can't be empty. If its pairs are all inside one block, that block is given twice.
+pub fn Layout.blocks_read_by(self, run: Run) -> [Count; 2] {
+  [@blocks.block_of(run.tile.firsts.start), @blocks.block_of(run.tile.seconds.start)]
 }
 
 pub fn Layout.tile(self, worker: Count, distance: Count) -> Tile {
