@@ -6,6 +6,7 @@
 pub module
 
 import ./blocks { max_count }
+import ./dropout
 import ./layout { Layout }
 import ./ledger { Ledger }
 import ./problem
@@ -21,9 +22,20 @@ pub type Walk = walks.Walk
 // The items from `start` up to, but not including, `end`.
 pub data Block { index: Int, start: Int, end: Int }
 
+// A worker that dropped out, and how many pairs of its walk stayed with it.
+pub data Dropout { worker: Int, finished: Int }
+
+// What a survivor takes on when another worker drops out: some pairs at the end of its walk, and
+// the blocks that it has to fetch for them.
+pub data Takeover { worker: Int, pair_count: Int, extra_blocks: List<Block> }
+
 // Says who holds which items, and who compares which pairs. It depends only on the calls that made
 // it, so each machine can work out its own copy.
-pub type Plan { ledger: Ledger }
+pub type Plan {
+  ledger: Ledger,
+  // To rebuild this plan, make a new one with the same counts and repeat these in order.
+  pub readonly dropouts: List<Dropout> = [],
+}
 
 pub fn Plan.new(item_count: Int, worker_count: Int) -> Plan fails Problem {
   if not 0 <= item_count <= max_count { fail Problem.bad_item_count(item_count) }
@@ -68,6 +80,31 @@ pub fn Plan.owner(self, a: Int, b: Int) -> Int fails Problem {
   other = @checked_item(b)
   if one == other { fail Problem.same_item(one) }
   @ledger.owner(Pair { first: min(one, other), second: max(one, other) })
+}
+
+pub fn Plan.has_dropped_out(self, worker: Int) -> Bool fails Problem {
+  @ledger.shares[@checked_worker(worker)].has_dropped_out
+}
+
+// Gives a worker's pairs to the survivors, and returns what each heir takes on, in order of worker.
+// If you still have the results of its first few pairs, pass their number as `finished`, and they
+// stay with it.
+//
+// A Walk that was made earlier doesn't grow. An heir resumes from its position to get the rest.
+pub fn Plan.drop_out(edit self, worker: Int, finished: Int = 0) -> List<Takeover> fails Problem {
+  if @has_dropped_out(worker) { fail Problem.already_dropped_out(worker) }
+  pair_count = @pair_count(worker)
+  if not 0 <= finished <= pair_count { fail Problem.bad_position(finished) }
+  is_last = @dropouts.size == @worker_count() - 1
+  if is_last and finished < pair_count { fail Problem.no_survivor }
+
+  gains = dropout.reassign(edit @ledger, worker, finished)
+  @dropouts.push(Dropout { worker, finished })
+  takeovers = gains.map((heir, gain) => {
+    Takeover { worker: heir, pair_count: gain.pair_count, extra_blocks: @described(gain.blocks) }
+  })
+
+  takeovers.sorted_by(takeover => takeover.worker)
 }
 
 fn Plan.checked_worker(self, worker: Int) -> Count {

@@ -41,6 +41,12 @@ pub fn Layout.blocks_of(self, worker: Count) -> List<Count> {
   @cover.offsets.map(offset => ahead(worker, offset, @worker_count()))
 }
 
+pub fn Layout.holders_of(self, block: Count) -> List<Count> {
+  require block < @worker_count()
+
+  @cover.offsets.map(offset => behind(block, offset, @worker_count()))
+}
+
 pub fn Layout.holds(self, worker: Count, block: Count) -> Bool {
   require worker < @worker_count(), block < @worker_count()
 

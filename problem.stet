@@ -9,6 +9,8 @@ pub type Problem =
   | no_such_worker(Int)
   | same_item(Int)
   | bad_position(Int)
+  | already_dropped_out(Int)
+  | no_survivor
 
 Problem is Shown {
   fn text(self) -> Text {
@@ -19,6 +21,8 @@ Problem is Shown {
       :no_such_worker(worker) => "the plan has no worker {worker}"
       :same_item(item) => "item {item} isn't compared with itself"
       :bad_position(position) => "position {position} is outside the worker's walk"
+      :already_dropped_out(worker) => "worker {worker} has already dropped out"
+      :no_survivor => "no worker would be left to take the unfinished pairs"
     }
   }
 }

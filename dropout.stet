@@ -1,0 +1,53 @@
+// Reassigns the pairs of a worker that has dropped out, and reports who got what.
+
+import ./blocks { Count }
+import ./heirs { Job }
+import ./ledger { Ledger }
+import ./run { Run, split, total_size }
+
+// What one survivor gains from one dropout.
+pub data Gain { pair_count: Int = 0, blocks: List<Count> = [] }
+
+// Returns each heir's gain. There has to be a survivor, unless the worker has finished its walk.
+pub fn reassign(edit ledger: Ledger, worker: Count, position: Int) -> Map<Count, Gain> {
+  (finished, unfinished) = split(ledger.runs(worker), position)
+  chosen = choose_heirs(ledger, worker, unfinished)
+  gains = gains_from(ledger, unfinished, chosen)
+  ledger.retire(worker, finished, unfinished, chosen)
+  gains
+}
+
+fn choose_heirs(ledger: Ledger, worker: Count, runs: [Run]) -> List<Count> {
+  jobs = runs.map(run => Job { pair_count: run.size(), blocks: ledger.layout.blocks_read_by(run) })
+  inherited = List.filled_by(ledger.shares.size, other => {
+    share = ledger.shares[other]
+    if other == worker or share.has_dropped_out { none } else { some(total_size(share.runs)) }
+  })
+
+  heirs.choose(jobs, inherited, holders_of(ledger, ledger.blocks(worker)))
+}
+
+fn holders_of(ledger: Ledger, blocks: [Count]) -> Map<Count, Set<Count>> {
+  var holders = Map.of(blocks, block => (block, Set.of(ledger.layout.holders_of(block))))
+  for worker, share in ledger.shares {
+    if share.has_dropped_out { continue }
+    for block in share.extra_blocks {
+      if edit holders.get(block) is some(workers) { workers.add(worker) }
+    }
+  }
+
+  holders
+}
+
+fn gains_from(ledger: Ledger, runs: [Run], chosen: [Count]) -> Map<Count, Gain> {
+  var gains = Map<Count, Gain>()
+  for at, run in runs {
+    edit gain = gains.get_or_insert(chosen[at], Gain {})
+    gain.pair_count += run.size()
+    for block in ledger.layout.blocks_read_by(run) {
+      if not ledger.holds(chosen[at], block) { gain.blocks.push_unique(block) }
+    }
+  }
+
+  gains
+}
