@@ -1,6 +1,6 @@
 // A worker's work is a list of runs.
 
-import ./tile { Pair, Tile }
+import ./tile { Pair, Tile, indexes_are_distinct }
 
 // The pairs of a tile from index `start` up to, but not including, `end`.
 pub data Run { tile: Tile, start: Int, end: Int } where 0 <= start <= end <= tile.pair_count()
@@ -13,19 +13,76 @@ pub fn Run.has(self, pair: Pair) -> Bool {
   @tile.has(pair) and @start <= @tile.index_of(pair) < @end
 }
 
-pub fn total_size(runs: [Run]) -> Int { runs.sum(run => run.size()) }
+pub fn total_size(runs: [Run]) -> Int {
+  claim result == pairs_in(runs).size
+
+  runs.sum(run => run.size())
+}
 
 // Divides the runs into their first `count` pairs and the rest. Neither part has an empty run.
 pub fn split(runs: [Run], count: Int) -> (List<Run>, List<Run>) {
   require count >= 0
 
+  claim pairs_in(result.0) + pairs_in(result.1) == pairs_in(runs)
+  claim pairs_in(result.0).size == min(count, pairs_in(runs).size)
+  claim every part in result.0 + result.1 {
+    part.size() > 0 and any run in runs { run.tile == part.tile }
+  }
+
   var before = List<Run>(), after = List<Run>(), wanted = count
-  for run in runs {
+  for at, run in runs {
+    invariant pairs_in(before) + pairs_in(after) == pairs_in(runs[..at])
+    invariant wanted >= 0 and pairs_in(before).size == count - wanted
+    invariant wanted == 0 or after.is_empty()
+    invariant every part in before {
+      part.size() > 0 and any whole in runs { whole.tile == part.tile }
+    }
+
+    invariant every part in after {
+      part.size() > 0 and any whole in runs { whole.tile == part.tile }
+    }
+
     cut = run.start + min(wanted, run.size())
+    prove Run { ..run, end: cut }.pairs() + Run { ..run, start: cut }.pairs() == run.pairs()
     if run.start < cut { before.push(Run { ..run, end: cut }) }
     if cut < run.end { after.push(Run { ..run, start: cut }) }
     wanted -= cut - run.start
   }
 
   (before, after)
+}
+
+pub spec fn Run.pairs(self) -> [Pair] {
+  claim result.size == @size()
+
+  range_list(@start, @end).map(index => @tile.pair_at(index))
+}
+
+pub spec fn pairs_in(runs: [Run]) -> [Pair] { runs.flat_map(run => run.pairs()) }
+
+proof fn run_lists_each_pair_once(run: Run, pair: Pair) {
+  decreases run.size()
+
+  claim run.pairs().count_of(pair) == Int(run.has(pair))
+
+  if run.size() > 0 {
+    shorter = Run { ..run, end: run.end - 1 }
+    last = run.tile.pair_at(run.end - 1)
+    run_lists_each_pair_once(shorter, pair)
+    prove run.pairs() == shorter.pairs() + [last]
+    if run.tile.has(pair) and run.tile.index_of(pair) == run.end - 1 {
+      indexes_are_distinct(run.tile, pair, last)
+    }
+  }
+}
+
+pub proof fn runs_list_each_pair_once(runs: [Run], pair: Pair) {
+  claim pairs_in(runs).count_of(pair) == runs.count(run => run.has(pair))
+
+  if runs.last() is some(last) {
+    earlier = runs[..runs.size - 1]
+    runs_list_each_pair_once(earlier, pair)
+    run_lists_each_pair_once(last, pair)
+    prove pairs_in(runs) == pairs_in(earlier) + last.pairs()
+  }
 }

@@ -27,6 +27,7 @@ pub fn Tile.pair_at(self, index: Int) -> Pair {
   require 0 <= index < @pair_count()
 
   claim @has(result) and @index_of(result) == index
+  claim never panics
 
   row = if @is_triangle() { triangle_row(index) } else { index / @firsts.size() }
   Pair { first: @firsts.start + (index - @pairs_before(row)), second: @seconds.start + row }
@@ -71,4 +72,25 @@ fn triangle_row(index: Int) -> Int {
   doubled = 2 * u64(index)
   root = doubled.isqrt()
   if doubled < root * (root + 1) { Int(root) } else { Int(root) + 1 }
+}
+
+pub proof fn indexes_are_distinct(tile: Tile, a: Pair, b: Pair) {
+  require tile.has(a), tile.has(b), tile.index_of(a) == tile.index_of(b)
+
+  claim a == b
+
+  if a.second < b.second { earlier_rows_come_first(tile, a, b) }
+  if b.second < a.second { earlier_rows_come_first(tile, b, a) }
+}
+
+proof fn earlier_rows_come_first(tile: Tile, a: Pair, b: Pair) {
+  require tile.has(a), tile.has(b), a.second < b.second
+
+  claim tile.index_of(a) < tile.index_of(b)
+
+  row_a = a.second - tile.seconds.start
+  row_b = b.second - tile.seconds.start
+  prove tile.index_of(a) < tile.pairs_before(row_a + 1)
+  prove (row_a + 1) * row_a <= row_b * (row_b - 1)
+  prove tile.pairs_before(row_a + 1) <= tile.pairs_before(row_b)
 }
