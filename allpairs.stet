@@ -36,6 +36,7 @@ pub type Plan {
   // To rebuild this plan, make a new one with the same counts and repeat these in order.
   pub readonly dropouts: List<Dropout> = [],
 }
+  claim @ledger.is_sound()
 
 pub fn Plan.new(item_count: Int, worker_count: Int) -> Plan fails Problem {
   if not 0 <= item_count <= max_count { fail Problem.bad_item_count(item_count) }

@@ -10,6 +10,15 @@ pub data Gain { pair_count: Int = 0, blocks: List<Count> = [] }
 
 // Returns each heir's gain. There has to be a survivor, unless the worker has finished its walk.
 pub fn reassign(edit ledger: Ledger, worker: Count, position: Int) -> Map<Count, Gain> {
+  require worker < ledger.shares.size, position >= 0
+  proved require ledger.is_sound()
+
+  claim ledger.is_sound() and ledger.only_moved_from(old ledger, worker)
+  claim ledger.shares[worker].has_dropped_out
+  claim if position <= (old ledger).pairs(worker).size {
+    ledger.pairs(worker) == (old ledger).pairs(worker)[..position]
+  }
+
   (finished, unfinished) = split(ledger.runs(worker), position)
   chosen = choose_heirs(ledger, worker, unfinished)
   gains = gains_from(ledger, unfinished, chosen)

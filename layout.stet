@@ -4,6 +4,8 @@
 // offsets, rotated by w. For each distance, it compares the two of its blocks that the cover names.
 // So as w goes around the circle, every two blocks at that distance meet once.
 
+part proofs/layout
+
 import ./blocks { Blocks, Count, Span }
 import ./covers/choose
 import ./covers/cover { Cover, ahead, behind }
@@ -38,6 +40,9 @@ pub fn Layout.has_pair(self, pair: Pair) -> Bool { pair.first < pair.second < @i
 pub fn Layout.blocks_of(self, worker: Count) -> List<Count> {
   require worker < @worker_count()
 
+  claim every block in result { block < @worker_count() }
+  claim every block in 0..@worker_count() { result.has(block) == @holds(worker, block) }
+
   @cover.offsets.map(offset => ahead(worker, offset, @worker_count()))
 }
 
@@ -56,11 +61,21 @@ pub fn Layout.holds(self, worker: Count, block: Count) -> Bool {
 pub fn Layout.runs(self, worker: Count) -> List<Run> {
   require worker < @worker_count()
 
+  claim result == @own_runs(worker)
+
   List.filled_by(@tiles_per_worker(), distance => Run.whole(@tile(worker, distance)))
 }
 
 // The run can't be empty. If its pairs are all inside one block, that block is given twice.
 pub fn Layout.blocks_read_by(self, run: Run) -> [Count; 2] {
+  claim if @is_dealt(run.tile) {
+    every pair: Pair {
+      if run.tile.has(pair) {
+        result[0] == @blocks.block_of(pair.first) and result[1] == @blocks.block_of(pair.second)
+      }
+    }
+  }
+
   [@blocks.block_of(run.tile.firsts.start), @blocks.block_of(run.tile.seconds.start)]
 }
 
@@ -110,18 +125,21 @@ pub fn Layout.slot_of(self, pair: Pair) -> Slot {
 
 fn middle(span: Span) -> Count { span.start + span.size() / 2 }
 
-// A pair is in no tile but the one that `slot_of` finds.
-pub proof fn tiles_are_disjoint(layout: Layout, worker: Count, distance: Count, pair: Pair) {
-  require worker < layout.worker_count(), distance < layout.tiles_per_worker()
-  require layout.tile(worker, distance).has(pair)
+pub spec fn Layout.own_runs(self, worker: Count) -> [Run] {
+  require worker < @worker_count()
 
-  claim layout.has_pair(pair) and layout.slot_of(pair) == Slot { worker, distance }
+  range_list(0, @tiles_per_worker()).map(distance => Run.whole(@tile(worker, distance)))
+}
 
-  from = ahead(worker, layout.cover.anchors[distance], layout.worker_count())
-  to = ahead(from, distance, layout.worker_count())
-  prove layout.blocks.span(min(from, to)).has(pair.first)
-  prove layout.blocks.span(max(from, to)).has(pair.second)
-  prove layout.has_pair(pair)
-  prove layout.blocks.block_of(pair.first) == min(from, to)
-  prove layout.blocks.block_of(pair.second) == max(from, to)
+// Whether a tile is the one that `slot_of` finds for each of its pairs, which all read the same two
+// blocks.
+pub spec fn Layout.is_dealt(self, tile: Tile) -> Bool {
+  every pair: Pair {
+    if tile.has(pair) {
+      @has_pair(pair)
+        and tile == @tile(@slot_of(pair).worker, @slot_of(pair).distance)
+        and @blocks.block_of(pair.first) == @blocks.block_of(tile.firsts.start)
+        and @blocks.block_of(pair.second) == @blocks.block_of(tile.seconds.start)
+    }
+  }
 }

@@ -3,9 +3,11 @@
 // Only the differences from the layout are stored, since all of the tiles together would take
 // memory in proportion to the square of the worker count.
 
+part proofs/ledger
+
 import ./blocks { Count }
-import ./layout { Layout }
-import ./run { Run }
+import ./layout { Layout, own_runs_have_each_pair_once, tile_is_dealt }
+import ./run { Run, pairs_in, runs_list_each_pair_once }
 import ./tile { Pair, Tile }
 
 pub type Ledger {
@@ -14,6 +16,7 @@ pub type Ledger {
   // What has been handed over from each tile, oldest first.
   handovers: Map<Tile, List<Handover>>,
 }
+  claim @shares.size == @layout.worker_count()
 
 pub data Share {
   has_dropped_out: Bool = false,
@@ -26,25 +29,42 @@ pub data Share {
 data Handover { run: Run, heir: Count }
 
 pub fn Ledger.new(take layout: Layout) -> Ledger {
+  claim result.is_sound() and identical(result.layout, old layout)
+  claim every share in result.shares { not share.has_dropped_out }
+
   shares = List.filled(layout.worker_count(), Share {})
-  Ledger { layout, shares, handovers: Map() }
+  ledger = Ledger { layout, shares, handovers: Map() }
+  proof starts_sound(ledger)
+  ledger
 }
 
 // All of a worker's runs, in the order of its walk.
 pub fn Ledger.runs(self, worker: Count) -> List<Run> {
+  require worker < @shares.size
+
+  claim result == @work(worker)
+
   share = @shares[worker]
   if share.has_dropped_out { share.runs } else { @layout.runs(worker) + share.runs }
 }
 
 pub fn Ledger.blocks(self, worker: Count) -> List<Count> {
+  require worker < @shares.size
+
+  claim every block in 0..@shares.size { result.has(block) == @holds(worker, block) }
+
   @layout.blocks_of(worker) + @shares[worker].extra_blocks.keys()
 }
 
 pub fn Ledger.holds(self, worker: Count, block: Count) -> Bool {
+  require worker < @shares.size, block < @shares.size
+
   @layout.holds(worker, block) or @shares[worker].extra_blocks.has(block)
 }
 
 pub fn Ledger.owner(self, pair: Pair) -> Count {
+  require @layout.has_pair(pair)
+
   slot = @layout.slot_of(pair)
   handovers = @handovers.get(@layout.tile(slot.worker, slot.distance)) else return slot.worker
   handovers.last_where(handover => handover.run.has(pair))?.heir else slot.worker
@@ -59,20 +79,140 @@ pub fn Ledger.retire(
   unfinished: [Run],
   heirs: [Count],
 ) {
-  require heirs.size == unfinished.size
+  require worker < @shares.size, heirs.size == unfinished.size
+  require every heir in heirs {
+    heir < @shares.size and heir != worker and not @shares[heir].has_dropped_out
+  }
 
+  proved require @is_sound()
+  proved require pairs_in(finished) + pairs_in(unfinished) == pairs_in(@work(worker))
+  proved require every part in finished + unfinished {
+    any run in @work(worker) { run.tile == part.tile }
+  }
+
+  claim @is_sound() and @only_moved_from(old self, worker)
+  claim @work(worker) == old finished and @shares[worker].has_dropped_out
+
+  spec before = self
   @shares[worker].has_dropped_out = true
   @shares[worker].runs = finished
-  for at, run in unfinished { @hand_over(run, heirs[at]) }
+  proof leaving_is_accounted_for(before, self, worker, unfinished)
+  for at, run in unfinished {
+    invariant @only_moved_from(before, worker)
+    invariant @work(worker) == old finished and @shares[worker].has_dropped_out
+    invariant @is_sound_with(worker, unfinished[at..])
+
+    spec earlier = self
+    @hand_over(run, heirs[at])
+    proof handover_is_accounted_for(earlier, self, worker, unfinished[at..], heirs[at])
+    proof moves_add_up(before, earlier, self, worker)
+  }
 }
 
 // The run goes at the end of the heir's walk, so positions that the heir has saved stay good.
 fn Ledger.hand_over(edit self, run: Run, heir: Count) {
   require heir < @shares.size and not @shares[heir].has_dropped_out
+  proved require @layout.is_dealt(run.tile)
+
+  claim @is_after_handover(old self, run, heir)
 
   @handovers.get_or_insert(run.tile, []).push(Handover { run, heir })
   @shares[heir].runs.push(run)
-  for block in @layout.blocks_read_by(run) {
-    if not @layout.holds(heir, block) { @shares[heir].extra_blocks.add(block) }
+  [low, high] = @layout.blocks_read_by(run)
+  if not @layout.holds(heir, low) { @shares[heir].extra_blocks.add(low) }
+  if not @layout.holds(heir, high) { @shares[heir].extra_blocks.add(high) }
+}
+
+// The claims above are written in terms of these definitions, which are never compiled.
+
+pub spec fn Ledger.work(self, worker: Count) -> [Run] {
+  require worker < @shares.size
+
+  share = @shares[worker]
+  if share.has_dropped_out { share.runs } else { @layout.own_runs(worker) + share.runs }
+}
+
+pub spec fn Ledger.pairs(self, worker: Count) -> [Pair] {
+  require worker < @shares.size
+
+  pairs_in(@work(worker))
+}
+
+// Every pair is in the runs of its owner, once, and in nobody else's. Every worker holds the blocks
+// that its runs read.
+pub spec fn Ledger.is_sound(self) -> Bool { @is_sound_with(0, []) }
+
+// The same, in the middle of a dropout, while some of a worker's runs are waiting for heirs.
+spec fn Ledger.is_sound_with(self, lost: Count, waiting: [Run]) -> Bool {
+  (every worker in 0..@shares.size {
+    every pair: Pair { @accounts_for(worker, pair, lost, waiting) }
+  })
+    and (every pair: Pair {
+      if @layout.has_pair(pair) { @owner(pair) < @shares.size }
+    })
+    and (every worker in 0..@shares.size {
+      every run in @work(worker) {
+        @layout.is_dealt(run.tile) and @can_compare(worker, run.tile)
+      }
+    })
+    and every run in waiting { @layout.is_dealt(run.tile) }
+}
+
+spec fn Ledger.accounts_for(self, worker: Count, pair: Pair, lost: Count, waiting: [Run]) -> Bool {
+  require worker < @shares.size
+
+  times_in(@work(worker), pair) + (if worker == lost { times_in(waiting, pair) } else { 0 })
+    == Int(@layout.has_pair(pair) and @owner(pair) == worker)
+}
+
+spec fn times_in(runs: [Run], pair: Pair) -> Int {
+  claim result >= 0
+
+  runs.count(run => run.has(pair))
+}
+
+spec fn Ledger.can_compare(self, worker: Count, tile: Tile) -> Bool {
+  require worker < @shares.size
+
+  every pair: Pair {
+    if tile.has(pair) { @holds_items(worker, pair) }
   }
+}
+
+pub spec fn Ledger.holds_items(self, worker: Count, pair: Pair) -> Bool {
+  require worker < @shares.size
+
+  @layout.has_pair(pair)
+    and @holds(worker, @layout.blocks.block_of(pair.first))
+    and @holds(worker, @layout.blocks.block_of(pair.second))
+}
+
+// Whether the other workers have kept their pairs, in the same places in their walks.
+pub spec fn Ledger.only_moved_from(self, before: Ledger, lost: Count) -> Bool {
+  identical(@layout, before.layout) and every worker in 0..@shares.size {
+    if worker != lost {
+      before.work(worker).is_prefix_of(@work(worker))
+        and @shares[worker].has_dropped_out == before.shares[worker].has_dropped_out
+    }
+  }
+}
+
+// What `hand_over` changes, and what it leaves alone.
+spec fn Ledger.is_after_handover(self, before: Ledger, run: Run, heir: Count) -> Bool {
+  identical(@layout, before.layout)
+    and heir < @shares.size
+    and @can_compare(heir, run.tile)
+    and (every pair: Pair {
+      if @layout.has_pair(pair) {
+        @owner(pair) == if run.has(pair) { heir } else { before.owner(pair) }
+      }
+    })
+    and every worker in 0..@shares.size {
+      @work(worker)
+          == (if worker == heir { before.work(worker) + [run] } else { before.work(worker) })
+        and @shares[worker].has_dropped_out == before.shares[worker].has_dropped_out
+        and every block in before.shares[worker].extra_blocks {
+          @shares[worker].extra_blocks.has(block)
+        }
+    }
 }

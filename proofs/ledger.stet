@@ -1,0 +1,144 @@
+// Shows that a ledger starts sound, and that each step of a dropout keeps it so.
+
+part of ledger
+
+proof fn starts_sound(ledger: Ledger) {
+  require ledger.handovers.is_empty()
+  require every share in ledger.shares { not share.has_dropped_out and share.runs.is_empty() }
+
+  claim ledger.is_sound()
+
+  prove every pair: Pair {
+    if ledger.layout.has_pair(pair) { ledger.owner(pair) == ledger.layout.slot_of(pair).worker }
+  }
+
+  prove every worker in 0..ledger.shares.size {
+    ledger.work(worker) == ledger.layout.own_runs(worker)
+  }
+
+  prove every worker in 0..ledger.shares.size {
+    every pair: Pair {
+      times_in(ledger.work(worker), pair)
+        == Int(ledger.layout.has_pair(pair) and ledger.owner(pair) == worker)
+    }
+  } by {
+    own_runs_have_each_pair_once(ledger.layout, worker, pair)
+  }
+
+  prove every worker in 0..ledger.shares.size {
+    every distance, run in ledger.layout.own_runs(worker) {
+      ledger.layout.is_dealt(run.tile) and ledger.can_compare(worker, run.tile)
+    }
+  } by {
+    tile_is_dealt(ledger.layout, worker, distance)
+  }
+}
+
+proof fn leaving_is_accounted_for(before: Ledger, after: Ledger, lost: Count, waiting: [Run]) {
+  require before.is_sound(), lost < before.shares.size
+  require identical(after.layout, before.layout), identical(after.handovers, before.handovers)
+  require every worker in 0..after.shares.size {
+    worker == lost or identical(after.shares[worker], before.shares[worker])
+  }
+
+  require identical(after.shares[lost].extra_blocks, before.shares[lost].extra_blocks)
+  require pairs_in(after.work(lost)) + pairs_in(waiting) == pairs_in(before.work(lost))
+  require every part in after.work(lost) + waiting {
+    any run in before.work(lost) { run.tile == part.tile }
+  }
+
+  claim after.is_sound_with(lost, waiting) and after.only_moved_from(before, lost)
+
+  prove every pair: Pair {
+    if after.layout.has_pair(pair) { after.owner(pair) == before.owner(pair) }
+  }
+
+  prove every worker in 0..after.shares.size {
+    worker == lost or after.work(worker) == before.work(worker)
+  }
+
+  prove every pair: Pair {
+    times_in(after.work(lost), pair) + times_in(waiting, pair) == times_in(before.work(lost), pair)
+  } by {
+    runs_list_each_pair_once(after.work(lost), pair)
+    runs_list_each_pair_once(waiting, pair)
+    runs_list_each_pair_once(before.work(lost), pair)
+  }
+}
+
+proof fn handover_is_accounted_for(
+  before: Ledger,
+  after: Ledger,
+  lost: Count,
+  waiting: [Run],
+  heir: Count,
+) {
+  require lost < before.shares.size, heir != lost, waiting.size > 0
+  require before.is_sound_with(lost, waiting), after.is_after_handover(before, waiting[0], heir)
+
+  claim after.is_sound_with(lost, waiting[1..]) and after.only_moved_from(before, lost)
+
+  run = waiting[0]
+  prove every pair: Pair {
+    times_in(waiting, pair) == Int(run.has(pair)) + times_in(waiting[1..], pair)
+  }
+
+  prove every worker in 0..after.shares.size {
+    every pair: Pair { after.accounts_for(worker, pair, lost, waiting[1..]) }
+  } by {
+    prove before.accounts_for(worker, pair, lost, waiting)
+    prove before.accounts_for(lost, pair, lost, waiting)
+    pair_follows_its_run(before, after, lost, waiting, heir, worker, pair)
+  }
+
+  prove every worker in 0..after.shares.size {
+    every each in after.work(worker) {
+      after.layout.is_dealt(each.tile) and after.can_compare(worker, each.tile)
+    }
+  } by {
+    prove (worker == heir and each == run) or before.work(worker).has(each)
+    if before.work(worker).has(each) { blocks_are_kept(before, after, worker, each.tile) }
+  }
+}
+
+proof fn pair_follows_its_run(
+  before: Ledger,
+  after: Ledger,
+  lost: Count,
+  waiting: [Run],
+  heir: Count,
+  worker: Count,
+  pair: Pair,
+) {
+  require lost < before.shares.size, worker < before.shares.size, heir != lost, waiting.size > 0
+  require before.accounts_for(worker, pair, lost, waiting),
+    before.accounts_for(lost, pair, lost, waiting)
+  require after.is_after_handover(before, waiting[0], heir)
+
+  claim after.accounts_for(worker, pair, lost, waiting[1..])
+
+  run = waiting[0]
+  prove times_in(waiting, pair) == Int(run.has(pair)) + times_in(waiting[1..], pair)
+  prove if run.has(pair) { before.layout.has_pair(pair) and before.owner(pair) == lost }
+  prove after.work(worker)
+    == if worker == heir { before.work(worker) + [run] } else { before.work(worker) }
+  prove times_in(after.work(worker), pair)
+    == times_in(before.work(worker), pair) + Int(worker == heir and run.has(pair))
+}
+
+proof fn blocks_are_kept(before: Ledger, after: Ledger, worker: Count, tile: Tile) {
+  require identical(after.layout, before.layout), worker < before.shares.size
+  require every block in before.shares[worker].extra_blocks {
+    after.shares[worker].extra_blocks.has(block)
+  }
+
+  require before.can_compare(worker, tile)
+
+  claim after.can_compare(worker, tile)
+}
+
+proof fn moves_add_up(first: Ledger, second: Ledger, third: Ledger, lost: Count) {
+  require second.only_moved_from(first, lost), third.only_moved_from(second, lost)
+
+  claim third.only_moved_from(first, lost)
+}
