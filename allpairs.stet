@@ -8,19 +8,23 @@ pub module
 import ./blocks { max_count }
 import ./dropout
 import ./layout { Layout }
-import ./ledger { Ledger }
+import ./ledger { Ledger, walk_has_just_the_owned_pairs, walk_reads_only_held_blocks }
 import ./problem
 import ./run { total_size }
 import ./tile
 import ./walk as walks
 
+// A number of items, or an item's number. It's an Int from 0 to 2^32 - 1.
 pub type Count = blocks.Count
+
 pub type Pair = tile.Pair
 pub type Problem = problem.Problem
 pub type Walk = walks.Walk
 
 // The items from `start` up to, but not including, `end`.
 pub data Block { index: Int, start: Int, end: Int }
+
+pub fn Block.has(self, item: Int) -> Bool { @start <= item < @end }
 
 // A worker that dropped out, and how many pairs of its walk stayed with it.
 pub data Dropout { worker: Int, finished: Int }
@@ -39,6 +43,11 @@ pub type Plan {
   claim @ledger.is_sound()
 
 pub fn Plan.new(item_count: Int, worker_count: Int) -> Plan fails Problem {
+  claim succeeds == (0 <= item_count < 1 << 32 and 1 <= worker_count < 1 << 32)
+  claim if succeeds {
+    result.item_count() == item_count and result.worker_count() == worker_count
+  }
+
   if not 0 <= item_count <= max_count { fail Problem.bad_item_count(item_count) }
   if not 1 <= worker_count <= max_count { fail Problem.bad_worker_count(worker_count) }
   Plan { ledger: Ledger.new(Layout.new(item_count, worker_count)) }
@@ -55,6 +64,15 @@ pub fn Plan.offsets(self) -> List<Int> {
 
 // The blocks that a worker has to hold, in order. Blocks with no items are left out.
 pub fn Plan.blocks(self, worker: Int) -> List<Block> fails Problem {
+  claim succeeds == @has_worker(worker)
+  claim if succeeds {
+    every pair in @pairs(worker) {
+      result.any(block => block.has(pair.first)) and result.any(block => block.has(pair.second))
+    }
+  } by {
+    walk_reads_only_held_blocks(@ledger, worker)
+  }
+
   @described(@ledger.blocks(@checked_worker(worker)))
 }
 
@@ -65,11 +83,19 @@ pub fn Plan.block_of(self, item: Int) -> Block fails Problem {
 
 // The length of a worker's whole walk, worked out without walking it.
 pub fn Plan.pair_count(self, worker: Int) -> Int fails Problem {
+  claim succeeds == @has_worker(worker)
+  claim if succeeds { result == @pairs(worker).size }
+
   total_size(@ledger.runs(@checked_worker(worker)))
 }
 
 // A walk through a worker's pairs. To resume one, pass the `position` that it had reached.
 pub fn Plan.walk(self, worker: Int, from: Int = 0) -> Walk fails Problem {
+  claim succeeds == (@has_worker(worker) and 0 <= from <= @pairs(worker).size)
+  claim if succeeds {
+    result.position == from and result.remaining() == @pairs(worker)[from..]
+  }
+
   runs = @ledger.runs(@checked_worker(worker))
   if not 0 <= from <= total_size(runs) { fail Problem.bad_position(from) }
   walks.resume(runs, from)
@@ -77,10 +103,17 @@ pub fn Plan.walk(self, worker: Int, from: Int = 0) -> Walk fails Problem {
 
 // The worker whose walk has the pair of these two items, which may be given in either order.
 pub fn Plan.owner(self, a: Int, b: Int) -> Int fails Problem {
+  claim succeeds == (a != b and 0 <= a < @item_count() and 0 <= b < @item_count())
+  claim if succeeds {
+    @is_only_owner(result, Pair { first: min(a, b), second: max(a, b) })
+  }
+
   one = @checked_item(a)
   other = @checked_item(b)
   if one == other { fail Problem.same_item(one) }
-  @ledger.owner(Pair { first: min(one, other), second: max(one, other) })
+  pair = Pair { first: min(one, other), second: max(one, other) }
+  proof walk_has_just_the_owned_pairs(@ledger, pair)
+  @ledger.owner(pair)
 }
 
 pub fn Plan.has_dropped_out(self, worker: Int) -> Bool fails Problem {
@@ -93,6 +126,14 @@ pub fn Plan.has_dropped_out(self, worker: Int) -> Bool fails Problem {
 //
 // A Walk that was made earlier doesn't grow. An heir resumes from its position to get the rest.
 pub fn Plan.drop_out(edit self, worker: Int, finished: Int = 0) -> List<Takeover> fails Problem {
+  claim succeeds == (old self).can_drop_out(worker, finished)
+  claim if fails { identical(self, old self) }
+  claim @item_count() == (old self).item_count() and @worker_count() == (old self).worker_count()
+  claim if succeeds { @pairs(worker) == (old self).pairs(worker)[..finished] }
+  claim every other in 0..@worker_count() {
+    other == worker or (old self).pairs(other).is_prefix_of(@pairs(other))
+  }
+
   if @has_dropped_out(worker) { fail Problem.already_dropped_out(worker) }
   pair_count = @pair_count(worker)
   if not 0 <= finished <= pair_count { fail Problem.bad_position(finished) }
@@ -108,8 +149,10 @@ pub fn Plan.drop_out(edit self, worker: Int, finished: Int = 0) -> List<Takeover
   takeovers.sorted_by(takeover => takeover.worker)
 }
 
+fn Plan.has_worker(self, worker: Int) -> Bool { 0 <= worker < @worker_count() }
+
 fn Plan.checked_worker(self, worker: Int) -> Count {
-  if 0 <= worker < @worker_count() { worker } else { fail Problem.no_such_worker(worker) }
+  if @has_worker(worker) { worker } else { fail Problem.no_such_worker(worker) }
 }
 
 fn Plan.checked_item(self, item: Int) -> Count {
@@ -122,5 +165,37 @@ fn Plan.block(self, index: Count) -> Block {
 }
 
 fn Plan.described(self, indexes: [Count]) -> List<Block> {
+  claim every item in 0..@item_count() {
+    if indexes.has(@ledger.layout.blocks.block_of(item)) { result.any(block => block.has(item)) }
+  }
+
   indexes.sorted().map(index => @block(index)).filter(block => block.start < block.end)
+}
+
+// The claims above are written in terms of these definitions, which are never compiled.
+
+// Everything that a worker's walk yields, in order.
+pub spec fn Plan.pairs(self, worker: Int) -> [Pair] {
+  if 0 <= worker < @worker_count() { @ledger.pairs(worker) } else { [] }
+}
+
+// Whether a pair is in this worker's walk once, and in no other walk at all.
+pub spec fn Plan.is_only_owner(self, owner: Int, pair: Pair) -> Bool {
+  0 <= owner < @worker_count()
+    and every worker in 0..@worker_count() { @pairs(worker).count_of(pair) == Int(worker == owner) }
+}
+
+// A worker can drop out once, at any point of its walk, but the last one only at the end.
+pub spec fn Plan.can_drop_out(self, worker: Int, finished: Int) -> Bool {
+  0 <= worker < @worker_count()
+    and not @ledger.shares[worker].has_dropped_out
+    and 0 <= finished <= @pairs(worker).size
+    and (@dropouts.size != @worker_count() - 1 or finished == @pairs(worker).size)
+}
+
+// No walk has anything but pairs of distinct items, each written one way round.
+pub proof fn walks_have_only_real_pairs(plan: Plan, worker: Int) {
+  claim every pair in plan.pairs(worker) { pair.first < pair.second < plan.item_count() }
+
+  if 0 <= worker < plan.worker_count() { walk_reads_only_held_blocks(plan.ledger, worker) }
 }

@@ -142,3 +142,25 @@ proof fn moves_add_up(first: Ledger, second: Ledger, third: Ledger, lost: Count)
 
   claim third.only_moved_from(first, lost)
 }
+
+pub proof fn walk_has_just_the_owned_pairs(ledger: Ledger, pair: Pair) {
+  require ledger.is_sound(), ledger.layout.has_pair(pair)
+
+  claim ledger.owner(pair) < ledger.shares.size
+  claim every worker in 0..ledger.shares.size {
+    ledger.pairs(worker).count_of(pair) == Int(worker == ledger.owner(pair))
+  } by {
+    runs_list_each_pair_once(ledger.work(worker), pair)
+    prove ledger.accounts_for(worker, pair, 0, [])
+  }
+}
+
+pub proof fn walk_reads_only_held_blocks(ledger: Ledger, worker: Count) {
+  require ledger.is_sound(), worker < ledger.shares.size
+
+  claim every pair in ledger.pairs(worker) { ledger.holds_items(worker, pair) } by {
+    runs_list_each_pair_once(ledger.work(worker), pair)
+    prove ledger.pairs(worker).count_of(pair) > 0
+    prove any run in ledger.work(worker) { run.has(pair) }
+  }
+}
