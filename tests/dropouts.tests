@@ -110,3 +110,14 @@ test "dropouts work at the largest item count" {
   expect count == 9_223_372_030_412_324_865 - 4
   expect plan.walk(0, count - 2).map(pair => plan.owner(pair.first, pair.second)) == [0, 0]
 }
+
+test "after half of the workers are lost, the rest have even loads and a fraction of the blocks" {
+  var plan = Plan.new(100_000, 100)
+  for step in 0..50 { _ = plan.drop_out(step * 7 % 100) }
+  fair_share = 100_000 * 99_999 / 2 / 50
+  for worker in 0..100 {
+    if plan.has_dropped_out(worker) { continue }
+    expect plan.pair_count(worker) <= fair_share + 1000 * 1000
+    expect plan.blocks(worker).size <= 100 / 3
+  }
+}
