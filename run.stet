@@ -69,7 +69,6 @@ proof fn run_lists_each_pair_once(run: Run, pair: Pair) {
     shorter = Run { ..run, end: run.end - 1 }
     last = run.tile.pair_at(run.end - 1)
     run_lists_each_pair_once(shorter, pair)
-    prove run.pairs() == shorter.pairs() + [last]
     if run.tile.has(pair) and run.tile.index_of(pair) == run.end - 1 {
       indexes_are_distinct(run.tile, pair, last)
     }
@@ -83,6 +82,5 @@ pub proof fn runs_list_each_pair_once(runs: [Run], pair: Pair) {
     earlier = runs[..runs.size - 1]
     runs_list_each_pair_once(earlier, pair)
     run_lists_each_pair_once(last, pair)
-    prove pairs_in(runs) == pairs_in(earlier) + last.pairs()
   }
 }

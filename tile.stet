@@ -90,7 +90,5 @@ proof fn earlier_rows_come_first(tile: Tile, a: Pair, b: Pair) {
 
   row_a = a.second - tile.seconds.start
   row_b = b.second - tile.seconds.start
-  prove tile.index_of(a) < tile.pairs_before(row_a + 1)
   prove (row_a + 1) * row_a <= row_b * (row_b - 1)
-  prove tile.pairs_before(row_a + 1) <= tile.pairs_before(row_b)
 }

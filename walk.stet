@@ -54,7 +54,6 @@ pub Walk is Iterator {
       prove (old self).rest_of_run() == [@latest] + @rest_of_run()
     } else {
       run = try @runs.get(@runs_begun)
-      prove pairs_in(@runs[@runs_begun..]) == run.pairs() + pairs_in(@runs[@runs_begun + 1..])
       @runs_begun += 1
       @tile = run.tile
       @latest = run.tile.pair_at(run.start)

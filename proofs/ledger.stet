@@ -8,14 +8,6 @@ proof fn starts_sound(ledger: Ledger) {
 
   claim ledger.is_sound()
 
-  prove every pair: Pair {
-    if ledger.layout.has_pair(pair) { ledger.owner(pair) == ledger.layout.slot_of(pair).worker }
-  }
-
-  prove every worker in 0..ledger.shares.size {
-    ledger.work(worker) == ledger.layout.own_runs(worker)
-  }
-
   prove every worker in 0..ledger.shares.size {
     every pair: Pair {
       times_in(ledger.work(worker), pair)
@@ -96,7 +88,6 @@ proof fn handover_is_accounted_for(
       after.layout.is_dealt(each.tile) and after.can_compare(worker, each.tile)
     }
   } by {
-    prove (worker == heir and each == run) or before.work(worker).has(each)
     if before.work(worker).has(each) { blocks_are_kept(before, after, worker, each.tile) }
   }
 }
@@ -119,11 +110,11 @@ proof fn pair_follows_its_run(
 
   run = waiting[0]
   prove times_in(waiting, pair) == Int(run.has(pair)) + times_in(waiting[1..], pair)
+
+  // A waiting pair still belongs to the lost worker, so handing it over takes it from nobody else.
   prove if run.has(pair) { before.layout.has_pair(pair) and before.owner(pair) == lost }
   prove after.work(worker)
     == if worker == heir { before.work(worker) + [run] } else { before.work(worker) }
-  prove times_in(after.work(worker), pair)
-    == times_in(before.work(worker), pair) + Int(worker == heir and run.has(pair))
 }
 
 proof fn blocks_are_kept(before: Ledger, after: Ledger, worker: Count, tile: Tile) {
@@ -151,7 +142,6 @@ pub proof fn walk_has_just_the_owned_pairs(ledger: Ledger, pair: Pair) {
     ledger.pairs(worker).count_of(pair) == Int(worker == ledger.owner(pair))
   } by {
     runs_list_each_pair_once(ledger.work(worker), pair)
-    prove ledger.accounts_for(worker, pair, 0, [])
   }
 }
 
@@ -160,7 +150,5 @@ pub proof fn walk_reads_only_held_blocks(ledger: Ledger, worker: Count) {
 
   claim every pair in ledger.pairs(worker) { ledger.holds_items(worker, pair) } by {
     runs_list_each_pair_once(ledger.work(worker), pair)
-    prove ledger.pairs(worker).count_of(pair) > 0
-    prove any run in ledger.work(worker) { run.has(pair) }
   }
 }
