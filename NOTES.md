@@ -11,3 +11,11 @@
 4. A resumed walk neither repeats nor skips a pair, even if others dropped out in between.
 5. When a worker drops out, nobody else's pairs move, and every block that an heir now needs is listed.
 6. Machines that give the same counts, and the same dropouts in the same order, get the same plan.
+
+## Other rules
+- The item count stops at 2^32 - 1, so that the number of pairs fits in an Int. The worker count has the same limit, but memory runs out first, as a plan takes about 120 bytes a worker.
+- With fewer items than workers, some blocks are empty. Those are never listed, and a worker may have no pairs, or hold a block that none of its pairs reads.
+- A worker that has dropped out can't come back or drop out again. It still owns and walks the pairs that it had finished, and its list of blocks stays as it was.
+- The last worker can drop out only if it has finished its whole walk.
+- Heirs are chosen by how many pairs they've inherited. How far they've got isn't known, so it isn't considered.
+- An item has no pair with itself, so `owner(a, a)` is refused.

@@ -1,2 +1,75 @@
 # allpairs
-Shares the comparison of every item with every other among workers, so that each worker needs only a fraction of the data.
+Shares the comparison of every item with every other among workers, so that each worker needs only a fraction of the data. With 100 workers, each holds 12% of the items, and with 1,000, under 4%. The package only deals in numbers: you store the items, compare them and run the workers.
+
+Add it with `stet add DIR you/allpairs`, where DIR is this folder. Then:
+
+```stet
+import you/allpairs { Plan }
+
+fn main() {
+  var plan = Plan.new(70, 7)  // 70 items and 7 workers, both numbered from 0.
+
+  // Worker 5 loads three of the seven blocks.
+  for block in plan.blocks(5) { Console.print("load {block.start}..{block.end}") }
+
+  // It goes through its pairs. Save `walk.position` together with the results so far, and pass it
+  // as `from` to carry on after a restart.
+  var walk = plan.walk(5, from: 0)
+  while walk.next() is some(pair) { Console.print("compare {pair.first} with {pair.second}") }
+  Console.print("{walk.position} of {plan.pair_count(5)} done")
+
+  // Worker 2 is lost. Its pairs are added to the ends of other workers' walks.
+  for takeover in plan.drop_out(2) {
+    Console.print("worker {takeover.worker} gains {takeover.pair_count} pairs")
+    for block in takeover.extra_blocks { Console.print("  and loads {block.start}..{block.end}") }
+  }
+
+  Console.print("worker {plan.owner(20, 21)} now compares 20 with 21")
+}
+```
+demo/main.stet is a whole job, which loses a worker partway through.
+
+| Call | What it gives |
+|-|-|
+| `Plan.new(item_count, worker_count)` | A plan. Either count can be up to 2^32 - 1, and there has to be a worker. |
+| `blocks(worker)` | The blocks that it has to hold. Each is the items from `start` up to, but not including, `end`. |
+| `walk(worker, from)` | Its pairs, from a position that's 0 by default. Use it in a `for`, or call `next`. In each pair, `first < second`. |
+| `pair_count(worker)` | The length of its whole walk. |
+| `owner(a, b)` | The worker that compares two items, given in either order. |
+| `drop_out(worker, finished)` | Reassigns its pairs, apart from the first `finished`, which is 0 by default. Returns each heir's added pair count and extra blocks. |
+| `dropouts`, `has_dropped_out(worker)` | Who has dropped out so far. |
+| `block_of(item)`, `offsets()` | An item's block, and the pattern that the workers rotate. |
+
+A call that's refused fails with a `Problem`, and changes nothing.
+
+**A plan doesn't need to be sent or saved.** Each machine makes its own from the two counts, and repeats `dropouts` in the same order, so have one machine decide that order. They all need the same version of this package. A Walk that was made before a dropout doesn't grow, so an heir makes a new one from its position.
+
+## How it works
+There's a block for each worker, and the blocks are set in a circle. A *difference cover* is a set of offsets in which every distance around the circle occurs, such as 0, 1 and 3 on a circle of 7. Worker w holds block w + offset for each offset, and compares one pair of blocks at each distance.
+
+| Workers | The cover | Blocks for each worker |
+|-|-|-|
+| q² + q + 1, where q is a power of a prime (7, 13, 73, 91, 1,057…) | Singer's | q + 1, the fewest possible |
+| Any other count up to 64 | Found by a full search | The fewest that any cover has |
+| Any other | Wichmann's ruler | About √(1.5 × workers), some 22% above the lower bound |
+
+Loads are within half a percent of each other with 1,000 items to a block, and get less even with only a few. A lost worker's pairs go to the survivors a pair of blocks at a time. Each goes to one that has inherited less than its share, and if possible to one that has the blocks already.
+
+A walk takes about 2 ns a pair, and `owner` well under a microsecond. Time and memory depend on the worker count, and not on the item count:
+
+| Workers | `Plan.new` | `pair_count` | `drop_out` |
+|-:|-:|-:|-:|
+| 1,000 | 0.03 ms | 0.01 ms | 0.4 ms |
+| 100,000 | 2 ms | 1 ms | 0.2 s |
+| 1,000,000 | 30 ms | 20 ms | 20 s |
+
+## What's proved
+These hold for any counts and after any dropouts, for every call that returns:
+- Every pair of distinct items is in exactly one worker's walk, once, and `owner` names that worker. The walks have nothing else.
+- A worker's blocks have both items of every pair in its walk.
+- `pair_count` is the length of the walk, and a resumed walk yields exactly the pairs from that position on.
+- A dropout leaves every other worker's pairs where they were in its walk, and only adds to the end. The lost worker keeps just the pairs that it had finished.
+
+**Checked on every call,** with a panic if a bug broke it: that the offsets cover every distance, and that each heir is a survivor.
+
+**Only tested:** that calls do return; that the pair counts and extra blocks which `drop_out` reports are exact; that covers are small, and workers hold no more than the pattern and their extra blocks; that loads are even; and that the same calls give the same plan.
