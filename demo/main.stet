@@ -28,6 +28,7 @@ fn Worker.work(edit self, plan: Plan, edit found: List<Text>, until: Int? = none
 }
 
 fn differ_by_one_letter(a: Str, b: Str) -> Bool {
+  if a.size != b.size { return false }
   var differences = 0
   for at in 0..a.size { differences += Int(a[at] != b[at]) }
   differences == 1

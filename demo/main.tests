@@ -13,3 +13,5 @@ test "the workers find what one loop over all of the pairs would" {
   expect code == 0
   expect stdout.out.utf8_lossy().ends_with("\n210 pairs compared: {expected.sorted().join(" ")}\n")
 }
+
+expect not differ_by_one_letter("nmoon", "moon")
