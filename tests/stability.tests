@@ -4,19 +4,98 @@
 
 import allpairs { Plan }
 
-fn fingerprint(worker_count: Int) -> Int {
-  var plan = Plan.new(200, worker_count), hash = 0
-  for lost in [1, 0, 3] { _ = plan.drop_out(lost, finished: plan.pair_count(lost) / 3) }
-  for worker in 0..worker_count {
-    for pair in plan.walk(worker) {
-      for number in [worker, pair.first, pair.second] {
-        hash = (hash * 257 + number) % 1_000_000_007
-      }
-    }
-  }
+type Fingerprint { value: Int = 0 }
 
-  hash
+fn Fingerprint.add(edit self, numbers: [Int]) {
+  for number in numbers { @value = (@value * 257 + number) % 1_000_000_007 }
+}
+
+fn Fingerprint.add_walk(edit self, plan: Plan, worker: Int) {
+  for pair in plan.walk(worker) { @add([worker, pair.first, pair.second]) }
+}
+
+// Drops a worker a third of the way through its walk, and adds who took over what.
+fn Fingerprint.add_dropout(edit self, edit plan: Plan, lost: Int) {
+  for takeover in plan.drop_out(lost, finished: plan.pair_count(lost) / 3) {
+    @add([takeover.worker, takeover.pair_count])
+    @add(takeover.extra_blocks.map(block => block.index))
+  }
+}
+
+fn after_three_dropouts(worker_count: Int) -> Int {
+  var plan = Plan.new(200, worker_count), print = Fingerprint {}
+  for lost in [1, 0, 3] { _ = plan.drop_out(lost, finished: plan.pair_count(lost) / 3) }
+  for worker in 0..worker_count { print.add_walk(plan, worker) }
+  print.value
 }
 
 // These use the search, a perfect cover and a ruler.
-expect [16, 91, 100].map(fingerprint) == [144_923_249, 859_818_873, 782_864_906]
+expect [16, 91, 100].map(after_three_dropouts) == [144_923_249, 859_818_873, 782_864_906]
+
+// With an item to a block, one walk shows which two blocks meet at each distance. The other walks
+// are rotations of it.
+fn covers(worker_counts: [Int]) -> Int {
+  var print = Fingerprint {}
+  for count in worker_counts {
+    plan = Plan.new(count, count)
+    print.add(plan.offsets())
+    print.add_walk(plan, 0)
+  }
+
+  print.value
+}
+
+fn covers_between(low: Int, high: Int) -> Int {
+  covers(List.filled_by(high - low + 1, at => low + at))
+}
+
+test covers_between {
+  1, 64     => 784_912_805
+  65, 200   => 323_849_743
+  201, 700  => 198_041_809
+  701, 1100 => 976_148_170
+}
+
+// Of the orders in the range, those that are powers of primes give a perfect cover.
+fn covers_of_orders(low: Int, high: Int) -> Int {
+  covers(List.filled_by(high - low + 1, at => low + at).map(q => q * q + q + 1))
+}
+
+test covers_of_orders {
+  33, 64   => 757_385_332
+  65, 81   => 53_612_582
+  125, 128 => 595_327_701
+  256, 257 => 661_113_855
+}
+
+expect covers([2000, 4096, 10_000, 65_536, 100_000, 1_000_000]) == 12_289_619
+
+// Ties between heirs depend on the order of the cover's offsets, which no walk shows beforehand.
+fn heirs_between(low: Int, high: Int) -> Int {
+  var print = Fingerprint {}
+  for count in low..=high {
+    var plan = Plan.new(3 * count + count / 2, count)
+    for lost in [1, 0, count - 1] { print.add_dropout(edit plan, lost) }
+  }
+
+  print.value
+}
+
+test heirs_between {
+  4, 64   => 750_681_259
+  65, 200 => 513_222_733
+}
+
+fn down_to_one_worker(item_count: Int, worker_count: Int) -> Int {
+  var plan = Plan.new(item_count, worker_count), print = Fingerprint {}
+  for step in 1..worker_count { print.add_dropout(edit plan, step * 11 % worker_count) }
+  for worker in 0..worker_count { print.add_walk(plan, worker) }
+  print.value
+}
+
+test down_to_one_worker {
+  10, 2   => 986_006_794
+  9, 20   => 826_631_829
+  100, 13 => 409_644_153
+  150, 70 => 125_444_598
+}
