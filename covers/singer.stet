@@ -4,10 +4,9 @@
 // The marks are where a sequence over the field of order q is 0. Each term of the sequence is a
 // weighted sum of the three before it, and a fair share of all weights give a perfect set.
 
-import random
-
 import ../blocks { Count }
 import ./cover { Cover }
+import ./draws { Draws }
 import ./field { Field }
 
 // Returns none if there's no such set of this size.
@@ -20,11 +19,11 @@ pub fn perfect_cover(size: Count) -> Cover? {
   if order * order + order + 1 != size { return none }
   field = try Field.of(order)
 
-  // Weights that are tried in order can fail for a long run. The seed is fixed, since every machine
-  // has to find the same cover.
-  var rng = random.new(0)
+  // Weights that are tried in order can fail for a long run. The draws are fixed, since every
+  // machine has to find the same cover.
+  var draws = Draws.new()
   loop {
-    marks = zeros(field, [rng.below(order), rng.below(order), rng.below(order)], size)
+    marks = zeros(field, [draws.below(order), draws.below(order), draws.below(order)], size)
     if marks.size == order + 1 and Cover.of(size, marks) is some(cover) { return cover }
   }
 }
