@@ -48,6 +48,12 @@ pub fn Plan.new(item_count: Int, worker_count: Int) -> Plan fails Problem {
     result.item_count() == item_count and result.worker_count() == worker_count
   }
 
+  claim if succeeds {
+    every worker in 0..worker_count {
+      every item in 0..item_count { result.holds(worker, item) == result.is_dealt(worker, item) }
+    }
+  }
+
   if not 0 <= item_count <= max_count { fail Problem.bad_item_count(item_count) }
   if not 1 <= worker_count <= max_count { fail Problem.bad_worker_count(worker_count) }
   Plan { ledger: Ledger.new(Layout.new(item_count, worker_count)) }
@@ -59,12 +65,20 @@ pub fn Plan.worker_count(self) -> Int { @ledger.layout.worker_count() }
 
 // The pattern, in order. Worker w starts with block (w + offset) % worker_count for each offset.
 pub fn Plan.offsets(self) -> List<Int> {
+  claim result.is_sorted() and result.all_distinct(offset => offset)
+  claim every offset: Int { result.has(offset) == @has_offset(offset) }
+
   @ledger.layout.cover.offsets.map(offset => Int(offset)).sorted()
 }
 
 // The blocks that a worker has to hold, in order. Blocks with no items are left out.
 pub fn Plan.blocks(self, worker: Int) -> List<Block> fails Problem {
   claim succeeds == @has_worker(worker)
+  claim if succeeds { @is_block_list(result) }
+  claim if succeeds {
+    every item in 0..@item_count() { result.any(block => block.has(item)) == @holds(worker, item) }
+  }
+
   claim if succeeds {
     every pair in @pairs(worker) {
       result.any(block => block.has(pair.first)) and result.any(block => block.has(pair.second))
@@ -78,6 +92,9 @@ pub fn Plan.blocks(self, worker: Int) -> List<Block> fails Problem {
 
 // The block that an item is in.
 pub fn Plan.block_of(self, item: Int) -> Block fails Problem {
+  claim succeeds == (0 <= item < @item_count())
+  claim if succeeds { @is_block(result) and result.has(item) }
+
   @block(@ledger.layout.blocks.block_of(@checked_item(item)))
 }
 
@@ -160,16 +177,26 @@ fn Plan.checked_item(self, item: Int) -> Count {
 }
 
 fn Plan.block(self, index: Count) -> Block {
+  require index < @worker_count()
+
+  claim result.index == index and (result.start == result.end or @is_block(result))
+  claim every item in 0..@item_count() {
+    result.has(item) == (@ledger.layout.blocks.block_of(item) == index)
+  }
+
   span = @ledger.layout.blocks.span(index)
   Block { index, start: span.start, end: span.end }
 }
 
 fn Plan.described(self, indexes: [Count]) -> List<Block> {
+  claim if indexes.all_distinct(index => index) { @is_block_list(result) }
   claim every item in 0..@item_count() {
-    if indexes.has(@ledger.layout.blocks.block_of(item)) { result.any(block => block.has(item)) }
+    result.any(block => block.has(item)) == indexes.has(@ledger.layout.blocks.block_of(item))
   }
 
-  indexes.sorted().map(index => @block(index)).filter(block => block.start < block.end)
+  listed = indexes.sorted().map(index => @block(index)).filter(block => block.start < block.end)
+  prove every block in listed { indexes.has(block.index) and block == @block(block.index) }
+  listed
 }
 
 // The claims above are written in terms of these definitions, which are never compiled.
@@ -177,6 +204,38 @@ fn Plan.described(self, indexes: [Count]) -> List<Block> {
 // Everything that a worker's walk yields, in order.
 pub spec fn Plan.pairs(self, worker: Int) -> [Pair] {
   if 0 <= worker < @worker_count() { @ledger.pairs(worker) } else { [] }
+}
+
+// Whether a worker's blocks have an item.
+pub spec fn Plan.holds(self, worker: Int, item: Int) -> Bool {
+  0 <= worker < @worker_count()
+    and 0 <= item < @item_count()
+    and @ledger.holds(worker, @ledger.layout.blocks.block_of(item))
+}
+
+// Whether an item is in one of the blocks that the pattern gives to a worker.
+pub spec fn Plan.is_dealt(self, worker: Int, item: Int) -> Bool {
+  0 <= item < @item_count()
+    and @has_offset((@ledger.layout.blocks.block_of(item) - worker).floor_mod(@worker_count()))
+}
+
+pub spec fn Plan.has_offset(self, offset: Int) -> Bool {
+  0 <= offset < @worker_count() and @ledger.layout.cover.offsets.has(offset)
+}
+
+// The items are cut into as many equal parts as there are workers, and each cut is rounded up. A
+// block is a part that has some items.
+pub spec fn Plan.is_block(self, block: Block) -> Bool {
+  0 <= block.index < @worker_count()
+    and block.start == (block.index * @item_count()).ceil_div(@worker_count())
+    and block.end == ((block.index + 1) * @item_count()).ceil_div(@worker_count())
+    and 0 <= block.start < block.end <= @item_count()
+}
+
+// Whether these are blocks, in order and with no repeats.
+pub spec fn Plan.is_block_list(self, list: [Block]) -> Bool {
+  (every block in list { @is_block(block) })
+    and every at in 1..list.size { list[at - 1].index < list[at].index }
 }
 
 // Whether a pair is in this worker's walk once, and in no other walk at all.

@@ -40,7 +40,7 @@ pub fn Layout.has_pair(self, pair: Pair) -> Bool { pair.first < pair.second < @i
 pub fn Layout.blocks_of(self, worker: Count) -> List<Count> {
   require worker < @worker_count()
 
-  claim every block in result { block < @worker_count() }
+  claim result.all_distinct(block => block) and every block in result { block < @worker_count() }
   claim every block in 0..@worker_count() { result.has(block) == @holds(worker, block) }
 
   @cover.offsets.map(offset => ahead(worker, offset, @worker_count()))

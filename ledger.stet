@@ -17,6 +17,9 @@ pub type Ledger {
   handovers: Map<Tile, List<Handover>>,
 }
   claim @shares.size == @layout.worker_count()
+  claim every worker, share in @shares {
+    every block in share.extra_blocks { block < @shares.size and not @layout.holds(worker, block) }
+  }
 
 pub data Share {
   has_dropped_out: Bool = false,
@@ -30,7 +33,7 @@ data Handover { run: Run, heir: Count }
 
 pub fn Ledger.new(take layout: Layout) -> Ledger {
   claim result.is_sound() and identical(result.layout, old layout)
-  claim every share in result.shares { not share.has_dropped_out }
+  claim every share in result.shares { not share.has_dropped_out and share.extra_blocks.is_empty() }
 
   shares = List.filled(layout.worker_count(), Share {})
   ledger = Ledger { layout, shares, handovers: Map() }
@@ -51,6 +54,7 @@ pub fn Ledger.runs(self, worker: Count) -> List<Run> {
 pub fn Ledger.blocks(self, worker: Count) -> List<Count> {
   require worker < @shares.size
 
+  claim result.all_distinct(block => block) and every block in result { block < @shares.size }
   claim every block in 0..@shares.size { result.has(block) == @holds(worker, block) }
 
   @layout.blocks_of(worker) + @shares[worker].extra_blocks.keys()

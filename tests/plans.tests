@@ -24,6 +24,17 @@ test "seven workers each hold three of seven blocks" {
   expect plan.pair_count(5) == 70 * 69 / 2 / 7
 }
 
+test "a worker starts with the rotated pattern, and nothing else" {
+  worker_count = each(1, 2, 6, 20, 65, 73, 100)
+  plan = Plan.new(3 * worker_count, worker_count)
+  expect plan.offsets().is_sorted()
+  for worker in 0..worker_count {
+    indexes = plan.offsets().map(offset => (worker + offset) % worker_count).sorted()
+    expect plan.blocks(worker)
+      == indexes.map(index => Block { index, start: 3 * index, end: 3 * index + 3 })
+  }
+}
+
 test "blocks with no items aren't listed" {
   plan = Plan.new(3, 20)
   for worker in 0..20 {
