@@ -8,7 +8,9 @@ pub module
 import ./blocks { max_count }
 import ./dropout
 import ./layout { Layout }
-import ./ledger { Ledger, walk_has_just_the_owned_pairs, walk_reads_only_held_blocks }
+import ./ledger {
+  Ledger, others_keep_their_work, walk_has_just_the_owned_pairs, walk_reads_only_held_blocks,
+}
 import ./problem
 import ./run { total_size }
 import ./tile
@@ -41,6 +43,10 @@ pub type Plan {
   pub readonly dropouts: List<Dropout> = [],
 }
   claim @ledger.is_sound()
+  claim @dropouts.size == @ledger.shares.count(share => share.has_dropped_out)
+  claim every worker, share in @ledger.shares {
+    share.has_dropped_out == @dropouts.any(dropout => dropout.worker == worker)
+  }
 
 pub fn Plan.new(item_count: Int, worker_count: Int) -> Plan fails Problem {
   claim succeeds == (0 <= item_count < 1 << 32 and 1 <= worker_count < 1 << 32)
@@ -48,6 +54,7 @@ pub fn Plan.new(item_count: Int, worker_count: Int) -> Plan fails Problem {
     result.item_count() == item_count and result.worker_count() == worker_count
   }
 
+  claim if succeeds { result.dropouts.is_empty() }
   claim if succeeds {
     every worker in 0..worker_count {
       every item in 0..item_count { result.holds(worker, item) == result.is_dealt(worker, item) }
@@ -134,6 +141,9 @@ pub fn Plan.owner(self, a: Int, b: Int) -> Int fails Problem {
 }
 
 pub fn Plan.has_dropped_out(self, worker: Int) -> Bool fails Problem {
+  claim succeeds == @has_worker(worker)
+  claim if succeeds { result == @dropouts.any(dropout => dropout.worker == worker) }
+
   @ledger.shares[@checked_worker(worker)].has_dropped_out
 }
 
@@ -146,10 +156,27 @@ pub fn Plan.drop_out(edit self, worker: Int, finished: Int = 0) -> List<Takeover
   claim succeeds == (old self).can_drop_out(worker, finished)
   claim if fails { identical(self, old self) }
   claim @item_count() == (old self).item_count() and @worker_count() == (old self).worker_count()
+  claim every offset: Int { @has_offset(offset) == (old self).has_offset(offset) }
+  claim if succeeds { @dropouts == old @dropouts + [Dropout { worker, finished }] }
   claim if succeeds { @pairs(worker) == (old self).pairs(worker)[..finished] }
   claim every other in 0..@worker_count() {
     other == worker or (old self).pairs(other).is_prefix_of(@pairs(other))
   }
+
+  // Nobody loses a block, and those who have dropped out gain neither blocks nor pairs.
+  claim every other in 0..@worker_count() {
+    every item in 0..@item_count() {
+      if (old self).holds(other, item) { @holds(other, item) }
+    }
+  }
+
+  claim every gone in @dropouts {
+    every item in 0..@item_count() {
+      @holds(gone.worker, item) == (old self).holds(gone.worker, item)
+    }
+  }
+
+  claim every gone in old @dropouts { @pairs(gone.worker) == (old self).pairs(gone.worker) }
 
   if @has_dropped_out(worker) { fail Problem.already_dropped_out(worker) }
   pair_count = @pair_count(worker)
@@ -157,7 +184,9 @@ pub fn Plan.drop_out(edit self, worker: Int, finished: Int = 0) -> List<Takeover
   is_last = @dropouts.size == @worker_count() - 1
   if is_last and finished < pair_count { fail Problem.no_survivor }
 
+  spec before = @ledger
   gains = dropout.reassign(edit @ledger, worker, finished)
+  proof others_keep_their_work(before, @ledger, worker)
   @dropouts.push(Dropout { worker, finished })
   takeovers = gains.map((heir, gain) => {
     Takeover { worker: heir, pair_count: gain.pair_count, extra_blocks: @described(gain.blocks) }
@@ -247,7 +276,7 @@ pub spec fn Plan.is_only_owner(self, owner: Int, pair: Pair) -> Bool {
 // A worker can drop out once, at any point of its walk, but the last one only at the end.
 pub spec fn Plan.can_drop_out(self, worker: Int, finished: Int) -> Bool {
   0 <= worker < @worker_count()
-    and not @ledger.shares[worker].has_dropped_out
+    and not @dropouts.any(dropout => dropout.worker == worker)
     and 0 <= finished <= @pairs(worker).size
     and (@dropouts.size != @worker_count() - 1 or finished == @pairs(worker).size)
 }

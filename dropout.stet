@@ -15,6 +15,7 @@ pub fn reassign(edit ledger: Ledger, worker: Count, position: Int) -> Map<Count,
 
   claim ledger.is_sound() and ledger.only_moved_from(old ledger, worker)
   claim ledger.shares[worker].has_dropped_out
+  claim identical(ledger.shares[worker].extra_blocks, (old ledger).shares[worker].extra_blocks)
   claim if position <= (old ledger).pairs(worker).size {
     ledger.pairs(worker) == (old ledger).pairs(worker)[..position]
   }

@@ -96,6 +96,7 @@ pub fn Ledger.retire(
 
   claim @is_sound() and @only_moved_from(old self, worker)
   claim @work(worker) == old finished and @shares[worker].has_dropped_out
+  claim identical(@shares[worker].extra_blocks, old @shares[worker].extra_blocks)
 
   spec before = self
   @shares[worker].has_dropped_out = true
@@ -104,6 +105,7 @@ pub fn Ledger.retire(
   for at, run in unfinished {
     invariant @only_moved_from(before, worker)
     invariant @work(worker) == old finished and @shares[worker].has_dropped_out
+    invariant identical(@shares[worker].extra_blocks, before.shares[worker].extra_blocks)
     invariant @is_sound_with(worker, unfinished[at..])
 
     spec earlier = self
@@ -191,12 +193,17 @@ pub spec fn Ledger.holds_items(self, worker: Count, pair: Pair) -> Bool {
     and @holds(worker, @layout.blocks.block_of(pair.second))
 }
 
-// Whether the other workers have kept their pairs, in the same places in their walks.
+// Whether the other workers have kept their blocks, and their pairs in the same places in their
+// walks. Those who had dropped out haven't changed at all.
 pub spec fn Ledger.only_moved_from(self, before: Ledger, lost: Count) -> Bool {
   identical(@layout, before.layout) and every worker in 0..@shares.size {
     if worker != lost {
       before.work(worker).is_prefix_of(@work(worker))
         and @shares[worker].has_dropped_out == before.shares[worker].has_dropped_out
+        and (every block in before.shares[worker].extra_blocks {
+          @shares[worker].extra_blocks.has(block)
+        })
+        and if @shares[worker].has_dropped_out { identical(@shares[worker], before.shares[worker]) }
     }
   }
 }
@@ -205,6 +212,10 @@ pub spec fn Ledger.only_moved_from(self, before: Ledger, lost: Count) -> Bool {
 spec fn Ledger.is_after_handover(self, before: Ledger, run: Run, heir: Count) -> Bool {
   identical(@layout, before.layout)
     and heir < @shares.size
+    and not @shares[heir].has_dropped_out
+    and (every worker in 0..@shares.size {
+      worker == heir or identical(@shares[worker], before.shares[worker])
+    })
     and @can_compare(heir, run.tile)
     and (every pair: Pair {
       if @layout.has_pair(pair) {

@@ -152,3 +152,17 @@ pub proof fn walk_reads_only_held_blocks(ledger: Ledger, worker: Count) {
     runs_list_each_pair_once(ledger.work(worker), pair)
   }
 }
+
+pub proof fn others_keep_their_work(before: Ledger, after: Ledger, lost: Count) {
+  require after.only_moved_from(before, lost)
+
+  claim every worker in 0..after.shares.size {
+    worker == lost or before.pairs(worker).is_prefix_of(after.pairs(worker))
+  }
+
+  claim every worker in 0..after.shares.size {
+    every block in 0..after.shares.size {
+      if worker != lost and before.holds(worker, block) { after.holds(worker, block) }
+    }
+  }
+}

@@ -8,6 +8,8 @@ fn expect_clean_dropout(edit plan: Plan, lost: Int, finished: Int) {
   takeovers = plan.drop_out(lost, finished)
   expect_sound(plan)
   expect plan.has_dropped_out(lost)
+  expect plan.dropouts == before.dropouts + [Dropout { worker: lost, finished }]
+  expect plan.blocks(lost) == before.blocks(lost)
   expect plan.walk(lost).list() == before.walk(lost).list()[..finished]
 
   var heirs = List<Int>()
