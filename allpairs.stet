@@ -9,7 +9,8 @@ import ./blocks { max_count }
 import ./dropout
 import ./layout { Layout }
 import ./ledger {
-  Ledger, others_keep_their_work, walk_has_just_the_owned_pairs, walk_reads_only_held_blocks,
+  Gain, Ledger, only_heirs_change, others_keep_their_work, walk_has_just_the_owned_pairs,
+  walk_reads_only_held_blocks,
 }
 import ./problem
 import ./run { total_size }
@@ -178,6 +179,23 @@ pub fn Plan.drop_out(edit self, worker: Int, finished: Int = 0) -> List<Takeover
 
   claim every gone in old @dropouts { @pairs(gone.worker) == (old self).pairs(gone.worker) }
 
+  // The report has each heir once, says exactly what it gained, and leaves out nobody who changed.
+  claim if succeeds {
+    every at in 1..result.size { result[at - 1].worker < result[at].worker }
+  }
+
+  claim if succeeds {
+    every takeover in result { @has_taken_over(old self, takeover) }
+  }
+
+  claim if succeeds {
+    every other in 0..@worker_count() {
+      other == worker
+        or result.any(takeover => takeover.worker == other)
+        or @has_same_share(old self, other)
+    }
+  }
+
   if @has_dropped_out(worker) { fail Problem.already_dropped_out(worker) }
   pair_count = @pair_count(worker)
   if not 0 <= finished <= pair_count { fail Problem.bad_position(finished) }
@@ -187,7 +205,20 @@ pub fn Plan.drop_out(edit self, worker: Int, finished: Int = 0) -> List<Takeover
   spec before = @ledger
   gains = dropout.reassign(edit @ledger, worker, finished)
   proof others_keep_their_work(before, @ledger, worker)
+  proof only_heirs_change(before, @ledger, worker, gains)
   @dropouts.push(Dropout { worker, finished })
+  @report(gains)
+}
+
+fn Plan.report(self, gains: Map<Count, Gain>) -> List<Takeover> {
+  claim every at in 1..result.size { result[at - 1].worker < result[at].worker }
+  claim every heir, _ in gains { result.any(takeover => takeover.worker == heir) }
+  claim every takeover in result {
+    0 <= takeover.worker <= max_count
+      and gains.has(takeover.worker)
+      and @describes(takeover, gains[takeover.worker])
+  }
+
   takeovers = gains.map((heir, gain) => {
     Takeover { worker: heir, pair_count: gain.pair_count, extra_blocks: @described(gain.blocks) }
   })
@@ -271,6 +302,35 @@ pub spec fn Plan.is_block_list(self, list: [Block]) -> Bool {
 pub spec fn Plan.is_only_owner(self, owner: Int, pair: Pair) -> Bool {
   0 <= owner < @worker_count()
     and every worker in 0..@worker_count() { @pairs(worker).count_of(pair) == Int(worker == owner) }
+}
+
+// Whether a takeover says exactly how many pairs a survivor has gained, and which blocks.
+pub spec fn Plan.has_taken_over(self, before: Plan, takeover: Takeover) -> Bool {
+  heir = takeover.worker
+  0 <= heir < @worker_count()
+    and not @dropouts.any(dropout => dropout.worker == heir)
+    and takeover.pair_count > 0
+    and @pairs(heir).size == before.pairs(heir).size + takeover.pair_count
+    and @is_block_list(takeover.extra_blocks)
+    and every item in 0..@item_count() {
+      takeover.extra_blocks.any(block => block.has(item))
+        == (@holds(heir, item) and not before.holds(heir, item))
+    }
+}
+
+// Whether a worker has the same walk and the same blocks in both plans.
+pub spec fn Plan.has_same_share(self, before: Plan, worker: Int) -> Bool {
+  @pairs(worker) == before.pairs(worker)
+    and every item in 0..@item_count() { @holds(worker, item) == before.holds(worker, item) }
+}
+
+spec fn Plan.describes(self, takeover: Takeover, gain: Gain) -> Bool {
+  takeover.pair_count == gain.pair_count
+    and (if gain.blocks.all_distinct(index => index) { @is_block_list(takeover.extra_blocks) })
+    and every item in 0..@item_count() {
+      takeover.extra_blocks.any(block => block.has(item))
+        == gain.blocks.has(@ledger.layout.blocks.block_of(item))
+    }
 }
 
 // A worker can drop out once, at any point of its walk, but the last one only at the end.

@@ -2,11 +2,8 @@
 
 import ./blocks { Count }
 import ./heirs { Job }
-import ./ledger { Ledger }
+import ./ledger { Gain, Ledger }
 import ./run { Run, split, total_size }
-
-// What one survivor gains from one dropout.
-pub data Gain { pair_count: Int = 0, blocks: List<Count> = [] }
 
 // Returns each heir's gain. There has to be a survivor, unless the worker has finished its walk.
 pub fn reassign(edit ledger: Ledger, worker: Count, position: Int) -> Map<Count, Gain> {
@@ -14,6 +11,7 @@ pub fn reassign(edit ledger: Ledger, worker: Count, position: Int) -> Map<Count,
   proved require ledger.is_sound()
 
   claim ledger.is_sound() and ledger.only_moved_from(old ledger, worker)
+  claim ledger.is_reported_by(result, old ledger, worker)
   claim ledger.shares[worker].has_dropped_out
   claim identical(ledger.shares[worker].extra_blocks, (old ledger).shares[worker].extra_blocks)
   claim if position <= (old ledger).pairs(worker).size {
@@ -22,9 +20,7 @@ pub fn reassign(edit ledger: Ledger, worker: Count, position: Int) -> Map<Count,
 
   (finished, unfinished) = split(ledger.runs(worker), position)
   chosen = choose_heirs(ledger, worker, unfinished)
-  gains = gains_from(ledger, unfinished, chosen)
   ledger.retire(worker, finished, unfinished, chosen)
-  gains
 }
 
 fn choose_heirs(ledger: Ledger, worker: Count, runs: [Run]) -> List<Count> {
@@ -47,17 +43,4 @@ fn holders_of(ledger: Ledger, blocks: [Count]) -> Map<Count, Set<Count>> {
   }
 
   holders
-}
-
-fn gains_from(ledger: Ledger, runs: [Run], chosen: [Count]) -> Map<Count, Gain> {
-  var gains = Map<Count, Gain>()
-  for at, run in runs {
-    edit gain = gains.get_or_insert(chosen[at], Gain {})
-    gain.pair_count += run.size()
-    for block in ledger.layout.blocks_read_by(run) {
-      if not ledger.holds(chosen[at], block) { gain.blocks.push_unique(block) }
-    }
-  }
-
-  gains
 }

@@ -29,6 +29,9 @@ pub data Share {
   extra_blocks: Set<Count> = Set(),
 }
 
+// What one survivor gains from one dropout.
+pub data Gain { pair_count: Int = 0, blocks: List<Count> = [] }
+
 data Handover { run: Run, heir: Count }
 
 pub fn Ledger.new(take layout: Layout) -> Ledger {
@@ -75,26 +78,27 @@ pub fn Ledger.owner(self, pair: Pair) -> Count {
 }
 
 // Leaves a worker with just the runs that it has finished, and gives each of its other runs to the
-// heir at the same index.
+// heir at the same index. Returns each heir's gain.
 pub fn Ledger.retire(
   edit self,
   worker: Count,
   take finished: List<Run>,
   unfinished: [Run],
   heirs: [Count],
-) {
+) -> Map<Count, Gain> {
   require worker < @shares.size, heirs.size == unfinished.size
   require every heir in heirs {
     heir < @shares.size and heir != worker and not @shares[heir].has_dropped_out
   }
 
-  proved require @is_sound()
+  proved require @is_sound(), every run in unfinished { run.size() > 0 }
   proved require pairs_in(finished) + pairs_in(unfinished) == pairs_in(@work(worker))
   proved require every part in finished + unfinished {
     any run in @work(worker) { run.tile == part.tile }
   }
 
   claim @is_sound() and @only_moved_from(old self, worker)
+  claim @is_reported_by(result, old self, worker)
   claim @work(worker) == old finished and @shares[worker].has_dropped_out
   claim identical(@shares[worker].extra_blocks, old @shares[worker].extra_blocks)
 
@@ -102,31 +106,43 @@ pub fn Ledger.retire(
   @shares[worker].has_dropped_out = true
   @shares[worker].runs = finished
   proof leaving_is_accounted_for(before, self, worker, unfinished)
+  var gains = Map<Count, Gain>()
   for at, run in unfinished {
+    invariant @is_reported_by(gains, before, worker)
     invariant @only_moved_from(before, worker)
     invariant @work(worker) == old finished and @shares[worker].has_dropped_out
     invariant identical(@shares[worker].extra_blocks, before.shares[worker].extra_blocks)
     invariant @is_sound_with(worker, unfinished[at..])
 
     spec earlier = self
-    @hand_over(run, heirs[at])
+    spec earlier_gains = gains
+    @hand_over(run, heirs[at], edit gains.get_or_insert(heirs[at], Gain {}))
+    proof handover_is_reported(before, earlier, self, worker, earlier_gains, gains, run, heirs[at])
     proof handover_is_accounted_for(earlier, self, worker, unfinished[at..], heirs[at])
     proof moves_add_up(before, earlier, self, worker)
   }
+
+  gains
 }
 
 // The run goes at the end of the heir's walk, so positions that the heir has saved stay good.
-fn Ledger.hand_over(edit self, run: Run, heir: Count) {
+fn Ledger.hand_over(edit self, run: Run, heir: Count, edit gain: Gain) {
   require heir < @shares.size and not @shares[heir].has_dropped_out
   proved require @layout.is_dealt(run.tile)
 
   claim @is_after_handover(old self, run, heir)
+  claim gain.pair_count == old gain.pair_count + run.size()
+  claim (old gain.blocks).is_prefix_of(gain.blocks)
+  claim @has_new_blocks(old self, heir, gain.blocks[old gain.blocks.size..])
 
   @handovers.get_or_insert(run.tile, []).push(Handover { run, heir })
   @shares[heir].runs.push(run)
+  gain.pair_count += run.size()
   [low, high] = @layout.blocks_read_by(run)
-  if not @layout.holds(heir, low) { @shares[heir].extra_blocks.add(low) }
-  if not @layout.holds(heir, high) { @shares[heir].extra_blocks.add(high) }
+  if not @layout.holds(heir, low) and @shares[heir].extra_blocks.add(low) { gain.blocks.push(low) }
+  if not @layout.holds(heir, high) and @shares[heir].extra_blocks.add(high) {
+    gain.blocks.push(high)
+  }
 }
 
 // The claims above are written in terms of these definitions, which are never compiled.
@@ -206,6 +222,43 @@ pub spec fn Ledger.only_moved_from(self, before: Ledger, lost: Count) -> Bool {
         and if @shares[worker].has_dropped_out { identical(@shares[worker], before.shares[worker]) }
     }
   }
+}
+
+// Whether the gains say exactly how the other workers have changed.
+pub spec fn Ledger.is_reported_by(
+  self,
+  gains: Map<Count, Gain>,
+  before: Ledger,
+  lost: Count,
+) -> Bool {
+  opaque
+
+  identical(@layout, before.layout)
+    and (every heir, gain in gains { heir != lost and @has_gained(before, heir, gain) })
+    and every worker in 0..@shares.size {
+      worker == lost or gains.has(worker) or identical(@shares[worker], before.shares[worker])
+    }
+}
+
+pub spec fn Ledger.has_gained(self, before: Ledger, heir: Count, gain: Gain) -> Bool {
+  require identical(@layout, before.layout)
+
+  heir < @shares.size
+    and not @shares[heir].has_dropped_out
+    and gain.pair_count > 0
+    and @pairs(heir).size == before.pairs(heir).size + gain.pair_count
+    and @has_new_blocks(before, heir, gain.blocks)
+}
+
+// Whether these are the blocks that a worker holds and didn't before, each listed once.
+spec fn Ledger.has_new_blocks(self, before: Ledger, worker: Count, blocks: [Count]) -> Bool {
+  identical(@layout, before.layout)
+    and worker < @shares.size
+    and blocks.all_distinct(block => block)
+    and (every block in blocks { block < @shares.size })
+    and every block in 0..@shares.size {
+      blocks.has(block) == (@holds(worker, block) and not before.holds(worker, block))
+    }
 }
 
 // What `hand_over` changes, and what it leaves alone.

@@ -128,6 +128,76 @@ proof fn blocks_are_kept(before: Ledger, after: Ledger, worker: Count, tile: Til
   claim after.can_compare(worker, tile)
 }
 
+proof fn handover_is_reported(
+  first: Ledger,
+  before: Ledger,
+  after: Ledger,
+  lost: Count,
+  gains_before: Map<Count, Gain>,
+  gains: Map<Count, Gain>,
+  run: Run,
+  heir: Count,
+) {
+  require heir != lost, run.size() > 0, gains.has(heir)
+  require before.is_reported_by(gains_before, first, lost), before.only_moved_from(first, lost)
+  require after.is_after_handover(before, run, heir)
+  require every other: Count {
+    other == heir or identical(gains.get(other), gains_before.get(other))
+  }
+
+  spec earlier = gains_before.get(heir) else Gain {}
+
+  require gains[heir].pair_count == earlier.pair_count + run.size()
+  require earlier.blocks.is_prefix_of(gains[heir].blocks)
+  require after.has_new_blocks(before, heir, gains[heir].blocks[earlier.blocks.size..])
+
+  claim after.is_reported_by(gains, first, lost)
+
+  prove before.has_new_blocks(first, heir, earlier.blocks)
+  prove before.pairs(heir).size == first.pairs(heir).size + earlier.pair_count
+  prove after.pairs(heir).size == before.pairs(heir).size + run.size()
+  new_blocks_add_up(
+    first,
+    before,
+    after,
+    heir,
+    earlier.blocks,
+    gains[heir].blocks[earlier.blocks.size..],
+  )
+  prove gains[heir].blocks == earlier.blocks + gains[heir].blocks[earlier.blocks.size..]
+  prove after.has_gained(first, heir, gains[heir])
+  prove every other, gain in gains { other != lost and after.has_gained(first, other, gain) } by {
+    if other != heir {
+      prove before.has_gained(first, other, gain)
+      prove identical(after.shares[other], before.shares[other])
+    }
+  }
+}
+
+proof fn new_blocks_add_up(
+  first: Ledger,
+  second: Ledger,
+  third: Ledger,
+  worker: Count,
+  earlier: [Count],
+  later: [Count],
+) {
+  require second.has_new_blocks(first, worker, earlier), third.has_new_blocks(second, worker, later)
+  require every block in first.shares[worker].extra_blocks {
+    second.shares[worker].extra_blocks.has(block)
+  }
+
+  require every block in second.shares[worker].extra_blocks {
+    third.shares[worker].extra_blocks.has(block)
+  }
+
+  claim third.has_new_blocks(first, worker, earlier + later)
+
+  prove every block in earlier { second.holds(worker, block) }
+  prove every block in later { not second.holds(worker, block) }
+  prove (earlier + later).all_distinct(block => block)
+}
+
 proof fn moves_add_up(first: Ledger, second: Ledger, third: Ledger, lost: Count) {
   require second.only_moved_from(first, lost), third.only_moved_from(second, lost)
 
@@ -164,5 +234,22 @@ pub proof fn others_keep_their_work(before: Ledger, after: Ledger, lost: Count) 
     every block in 0..after.shares.size {
       if worker != lost and before.holds(worker, block) { after.holds(worker, block) }
     }
+  }
+}
+
+pub proof fn only_heirs_change(
+  before: Ledger,
+  after: Ledger,
+  lost: Count,
+  gains: Map<Count, Gain>,
+) {
+  require after.is_reported_by(gains, before, lost)
+
+  claim identical(after.layout, before.layout)
+  claim every worker in 0..after.shares.size {
+    worker == lost
+      or gains.has(worker)
+      or (after.pairs(worker) == before.pairs(worker)
+        and identical(after.shares[worker], before.shares[worker]))
   }
 }
