@@ -5,12 +5,14 @@
 
 pub module
 
+part proofs/allpairs
+
 import ./blocks { max_count }
 import ./dropout
 import ./layout { Layout }
 import ./ledger {
   Gain, Ledger, only_heirs_change, others_keep_their_work, walk_has_just_the_owned_pairs,
-  walk_reads_only_held_blocks,
+  walk_reads_every_extra_block, walk_reads_only_held_blocks,
 }
 import ./problem
 import ./run { total_size }
@@ -93,6 +95,22 @@ pub fn Plan.blocks(self, worker: Int) -> List<Block> fails Problem {
     }
   } by {
     walk_reads_only_held_blocks(@ledger, worker)
+  }
+
+  // Beyond its pattern, a survivor holds no block that its walk doesn't read.
+  claim if succeeds and not @dropouts.any(dropout => dropout.worker == worker) {
+    every block in result {
+      @is_dealt(worker, block.start)
+        or any pair in @pairs(worker) { block.has(pair.first) or block.has(pair.second) }
+    }
+  } by {
+    prove every block in result { block.has(block.start) and @holds(worker, block.start) }
+    prove every block in result {
+      @is_dealt(worker, block.start)
+        or any pair in @pairs(worker) { block.has(pair.first) or block.has(pair.second) }
+    } by {
+      held_block_is_needed(self, worker, block)
+    }
   }
 
   @described(@ledger.blocks(@checked_worker(worker)))

@@ -131,6 +131,11 @@ pub spec fn Layout.own_runs(self, worker: Count) -> [Run] {
   range_list(0, @tiles_per_worker()).map(distance => Run.whole(@tile(worker, distance)))
 }
 
+pub spec fn Layout.reads(self, pair: Pair, block: Count) -> Bool {
+  @has_pair(pair)
+    and (@blocks.block_of(pair.first) == block or @blocks.block_of(pair.second) == block)
+}
+
 // Whether a tile is the one that `slot_of` finds for each of its pairs, which all read the same two
 // blocks.
 pub spec fn Layout.is_dealt(self, tile: Tile) -> Bool {

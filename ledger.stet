@@ -20,6 +20,7 @@ pub type Ledger {
   claim every worker, share in @shares {
     every block in share.extra_blocks { block < @shares.size and not @layout.holds(worker, block) }
   }
+  claim every share in @shares { share.has_dropped_out or needs_its_blocks(share, @layout) }
 
 pub data Share {
   has_dropped_out: Bool = false,
@@ -128,13 +129,14 @@ pub fn Ledger.retire(
 // The run goes at the end of the heir's walk, so positions that the heir has saved stay good.
 fn Ledger.hand_over(edit self, run: Run, heir: Count, edit gain: Gain) {
   require heir < @shares.size and not @shares[heir].has_dropped_out
-  proved require @layout.is_dealt(run.tile)
+  proved require @layout.is_dealt(run.tile), run.size() > 0
 
   claim @is_after_handover(old self, run, heir)
   claim gain.pair_count == old gain.pair_count + run.size()
   claim (old gain.blocks).is_prefix_of(gain.blocks)
   claim @has_new_blocks(old self, heir, gain.blocks[old gain.blocks.size..])
 
+  spec earlier = @shares[heir]
   @handovers.get_or_insert(run.tile, []).push(Handover { run, heir })
   @shares[heir].runs.push(run)
   gain.pair_count += run.size()
@@ -143,6 +145,8 @@ fn Ledger.hand_over(edit self, run: Run, heir: Count, edit gain: Gain) {
   if not @layout.holds(heir, high) and @shares[heir].extra_blocks.add(high) {
     gain.blocks.push(high)
   }
+
+  proof new_blocks_are_needed(@layout, earlier, @shares[heir], run)
 }
 
 // The claims above are written in terms of these definitions, which are never compiled.
@@ -158,6 +162,15 @@ pub spec fn Ledger.pairs(self, worker: Count) -> [Pair] {
   require worker < @shares.size
 
   pairs_in(@work(worker))
+}
+
+// Whether each of a survivor's extra blocks has an item of a pair that it has inherited.
+spec fn needs_its_blocks(share: Share, layout: Layout) -> Bool {
+  opaque
+
+  every block in share.extra_blocks {
+    any pair in pairs_in(share.runs) { layout.reads(pair, block) }
+  }
 }
 
 // Every pair is in the runs of its owner, once, and in nobody else's. Every worker holds the blocks

@@ -253,3 +253,32 @@ pub proof fn only_heirs_change(
         and identical(after.shares[worker], before.shares[worker]))
   }
 }
+
+proof fn new_blocks_are_needed(layout: Layout, before: Share, after: Share, run: Run) {
+  require needs_its_blocks(before, layout), after.runs == before.runs + [run], run.size() > 0
+  require every block in after.extra_blocks {
+    before.extra_blocks.has(block) or layout.reads(run.tile.pair_at(run.start), block)
+  }
+
+  claim needs_its_blocks(after, layout)
+
+  prove pairs_in(after.runs) == pairs_in(before.runs) + run.pairs()
+  prove run.pairs()[0] == run.tile.pair_at(run.start)
+  prove pairs_in(after.runs).has(run.tile.pair_at(run.start))
+}
+
+pub proof fn walk_reads_every_extra_block(ledger: Ledger, worker: Count) {
+  require worker < ledger.shares.size
+
+  claim if not ledger.shares[worker].has_dropped_out {
+    every block in ledger.shares[worker].extra_blocks {
+      any pair in ledger.pairs(worker) { ledger.layout.reads(pair, block) }
+    }
+  }
+
+  share = ledger.shares[worker]
+  if not share.has_dropped_out {
+    prove needs_its_blocks(share, ledger.layout)
+    prove ledger.pairs(worker) == pairs_in(ledger.layout.own_runs(worker)) + pairs_in(share.runs)
+  }
+}
