@@ -46,6 +46,9 @@ pub type Plan {
   pub readonly dropouts: List<Dropout> = [],
 }
   claim @ledger.is_sound()
+  claim if @dropouts.is_empty() {
+    every share in @ledger.shares { share.extra_blocks.is_empty() }
+  }
   claim @dropouts.size == @ledger.shares.count(share => share.has_dropped_out)
   claim every worker, share in @ledger.shares {
     share.has_dropped_out == @dropouts.any(dropout => dropout.worker == worker)
@@ -77,6 +80,7 @@ pub fn Plan.worker_count(self) -> Int { @ledger.layout.worker_count() }
 pub fn Plan.offsets(self) -> List<Int> {
   claim result.is_sorted() and result.all_distinct(offset => offset)
   claim every offset: Int { result.has(offset) == @has_offset(offset) }
+  claim result.size <= (3 * @worker_count() / 2).isqrt() + 2
 
   @ledger.layout.cover.offsets.map(offset => Int(offset)).sorted()
 }
@@ -95,6 +99,10 @@ pub fn Plan.blocks(self, worker: Int) -> List<Block> fails Problem {
     }
   } by {
     walk_reads_only_held_blocks(@ledger, worker)
+  }
+
+  claim if succeeds and @dropouts.is_empty() {
+    result.size <= (3 * @worker_count() / 2).isqrt() + 2
   }
 
   // Beyond its pattern, a survivor holds no block that its walk doesn't read.
@@ -267,6 +275,7 @@ fn Plan.block(self, index: Count) -> Block {
 }
 
 fn Plan.described(self, indexes: [Count]) -> List<Block> {
+  claim result.size <= indexes.size
   claim if indexes.all_distinct(index => index) { @is_block_list(result) }
   claim every item in 0..@item_count() {
     result.any(block => block.has(item)) == indexes.has(@ledger.layout.blocks.block_of(item))
@@ -364,4 +373,12 @@ pub proof fn walks_have_only_real_pairs(plan: Plan, worker: Int) {
   claim every pair in plan.pairs(worker) { pair.first < pair.second < plan.item_count() }
 
   if 0 <= worker < plan.worker_count() { walk_reads_only_held_blocks(plan.ledger, worker) }
+}
+
+// The blocks are as even as they can be.
+pub proof fn blocks_are_even(plan: Plan, block: Block) {
+  require plan.is_block(block)
+
+  claim plan.item_count() / plan.worker_count() <= block.end - block.start
+  claim block.end - block.start <= plan.item_count().ceil_div(plan.worker_count())
 }

@@ -8,12 +8,12 @@ part proofs/layout
 
 import ./blocks { Blocks, Count, Span }
 import ./covers/choose
-import ./covers/cover { Cover, ahead, behind }
+import ./covers/cover { Cover, ahead, behind, most_offsets }
 import ./run { Run }
 import ./tile { Pair, Tile }
 
 pub type Layout { pub readonly blocks: Blocks, pub readonly cover: Cover }
-  claim @blocks.block_count == @cover.size
+  claim @blocks.block_count == @cover.size and @cover.offsets.size <= most_offsets(@cover.size)
 
 // A worker has one tile for each distance from 0 to half the circle.
 pub data Slot { worker: Count, distance: Count }

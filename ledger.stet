@@ -58,6 +58,7 @@ pub fn Ledger.runs(self, worker: Count) -> List<Run> {
 pub fn Ledger.blocks(self, worker: Count) -> List<Count> {
   require worker < @shares.size
 
+  claim result.size == @layout.cover.offsets.size + @shares[worker].extra_blocks.size
   claim result.all_distinct(block => block) and every block in result { block < @shares.size }
   claim every block in 0..@shares.size { result.has(block) == @holds(worker, block) }
 

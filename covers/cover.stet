@@ -20,11 +20,15 @@ pub type Cover {
 pub fn Cover.of(size: Count, marks: [Count]) -> Cover? {
   require size >= 1, every mark in marks { mark < size }
 
-  claim if result is some(cover) { cover.size == size }
+  claim if result is some(cover) { cover.size == size and cover.offsets.size <= marks.size }
 
   var found: List<Count?> = List.filled(size / 2 + 1, none)
   for from in marks {
+    invariant are_measured(found, marks, size)
+
     for to in marks {
+      invariant are_measured(found, marks, size)
+
       distance = behind(to, from, size)
       if distance < found.size and found[distance] is none { found[distance] = from }
     }
@@ -32,12 +36,15 @@ pub fn Cover.of(size: Count, marks: [Count]) -> Cover? {
 
   var offsets = Set<Count>(), anchors = List<Count>()
   for distance, each in found {
+    invariant every offset in offsets { marks.has(offset) }
+
     anchor = try each
     offsets.add(anchor)
     offsets.add(ahead(anchor, distance, size))
     anchors.push(anchor)
   }
 
+  proof pigeonhole(offsets.keys(), offset => offset, marks)
   Cover { size, offsets, anchors }
 }
 
@@ -53,4 +60,16 @@ pub fn behind(position: Count, steps: Count, size: Count) -> Count {
   require position < size, steps < size
 
   if position >= steps { position - steps } else { position - steps + size }
+}
+
+// No cover that the package chooses has more offsets than this.
+pub spec fn most_offsets(size: Count) -> Int { (3 * size / 2).isqrt() + 2 }
+
+// Whether each anchor that's been found is a mark, with another mark its distance ahead.
+spec fn are_measured(found: [Count?], marks: [Count], size: Count) -> Bool {
+  found.size <= size and every distance, each in found {
+    if each is some(anchor) {
+      anchor < size and marks.has(anchor) and marks.has(ahead(anchor, distance, size))
+    }
+  }
 }

@@ -4,6 +4,7 @@
 // are further apart than that. See B. Wichmann, "A note on restricted difference bases" (1963).
 
 import ../blocks { Count }
+import ./cover { most_offsets }
 
 // The ruler W(r, s), in the paper's letters: r shapes its two ends, and s counts the long gaps
 // between them.
@@ -13,9 +14,14 @@ pub fn marks(size: Count) -> List<Count> {
   require size >= 1
 
   claim every mark in result { mark < size }
+  claim result.size <= most_offsets(size)
 
+  ruler = with_fewest_marks(size / 2)
+  proof some_ruler_is_short(size)
   var marks: List<Count> = [0], position = 0
-  for (gap, times) in with_fewest_marks(size / 2).gaps() {
+  for at, (gap, times) in ruler.gaps() {
+    invariant marks.size == 1 + ruler.gaps()[..at].sum(each => each.1)
+
     for _ in 0..times {
       position = (position + gap).floor_mod(size)
       marks.push(position)
@@ -26,8 +32,13 @@ pub fn marks(size: Count) -> List<Count> {
 }
 
 fn with_fewest_marks(length: Count) -> Ruler {
+  claim result.r >= 0 and result.s >= 0
+  claim every r in 0..=length.isqrt() { result.mark_count() <= marks_to_reach(length, r) }
+
   var best = reaching(length, 0)
-  for r in 1..=length.isqrt() {
+  for r in 1..length.isqrt() + 1 {
+    invariant every tried in 0..r { best.mark_count() <= marks_to_reach(length, tried) }
+
     ruler = reaching(length, r)
     if ruler.mark_count() < best.mark_count() { best = ruler }
   }
@@ -37,6 +48,10 @@ fn with_fewest_marks(length: Count) -> Ruler {
 
 // The shortest ruler with these ends that has at least this length.
 fn reaching(length: Count, r: Int) -> Ruler {
+  require r >= 0
+
+  claim result.r == r and result.s >= 0 and result.mark_count() == marks_to_reach(length, r)
+
   ends = 4 * r * r + 8 * r + 3
   Ruler { r, s: max(length - ends, 0).ceil_div(4 * r + 3) }
 }
@@ -46,4 +61,29 @@ fn Ruler.mark_count(self) -> Int { 4 * @r + @s + 3 }
 // Each gap between neighboring marks, and how many times in a row it comes.
 fn Ruler.gaps(self) -> [(Int, Int); 6] {
   [(1, @r), (@r + 1, 1), (2 * @r + 1, @r), (4 * @r + 3, @s), (2 * @r + 2, @r + 1), (1, @r)]
+}
+
+spec fn marks_to_reach(length: Int, r: Int) -> Int {
+  require r >= 0
+
+  4 * r + 3 + max(length - (4 * r * r + 8 * r + 3), 0).ceil_div(4 * r + 3)
+}
+
+// For a given number of marks, the longest ruler has an r of about a sixth of that number.
+proof fn some_ruler_is_short(size: Count) {
+  require size >= 1
+
+  spec most = most_offsets(size)
+  spec r = (most - 1) / 6
+
+  claim 0 <= r <= (size / 2).isqrt() and marks_to_reach(size / 2, r) <= most
+
+  length = size / 2
+  rest = (most - 1) % 6
+  s = most - 4 * r - 3
+  prove most >= 3 and s >= 0
+  prove 3 * length < (6 * r + rest) * (6 * r + rest)
+  prove length <= 4 * r * r + 8 * r + 3 + s * (4 * r + 3) by { cases rest }
+  prove (most - 2) * (most - 2) <= 3 * length + 1
+  prove r * r <= length by { cases rest }
 }

@@ -9,5 +9,5 @@ test "a ruler covers a circle of any size, with few marks" {
 
 fn is_small_cover(size: Count) -> Bool {
   cover = Cover.of(size, marks(size)) else return false
-  cover.offsets.size <= (3 * size / 2).isqrt() + 3
+  cover.offsets.size <= (3 * size / 2).isqrt() + 2
 }

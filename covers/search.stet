@@ -7,23 +7,32 @@ pub const max_size = 64
 
 pub type SmallSize = Int where 1 <= it <= max_size
 
-pub fn marks(size: SmallSize) -> List<Count> {
-  if size == 1 { return [0] }
+// Returns none if every cover has more than `most` marks.
+pub fn marks(size: SmallSize, most: Size) -> List<Count>? {
+  require most >= 1
+
+  claim if result is some(found) { found.size <= most }
+
+  if size == 1 { return some([0]) }
 
   // Some two marks are 1 apart, so every cover can be rotated to start like this.
   var marks: List<Count> = [0, 1]
   distances: u64 = (u64(1) << (size / 2 + 1)) - 1
   missing = distances & ~u64(0b11)
 
-  var spare = 0
-  while not extend(edit marks, spare, missing, size) { spare += 1 }
-  marks
+  for spare in 0..=most - 2 {
+    if extend(edit marks, spare, missing, size) { return marks }
+  }
+
+  none
 }
 
 // Tries to measure the missing distances, which have a bit each, by adding some higher marks. If it
 // can't, it leaves the marks as they were.
 fn extend(edit marks: List<Count>, spare: Size, missing: u64, size: SmallSize) -> Bool {
   decreases spare
+
+  claim if result { marks.size <= old marks.size + spare } else { marks.size == old marks.size }
 
   if missing == 0 { return true }
   if spare == 0 { return false }

@@ -15,6 +15,13 @@ table fewest_marks(size: Int) -> Int {
 
 test "the search finds a smallest cover of every size that it takes" {
   for size in 1..=max_size {
-    expect Cover.of(size, marks(size))?.offsets.size == fewest_marks(size)
+    found = marks(size, most: max_size) else panic("a mark on every position is a cover")
+    expect Cover.of(size, found)?.offsets.size == fewest_marks(size)
   }
+}
+
+test "the search goes as far as its limit, and no further" {
+  size = each(2, 7, 20, 31)
+  expect marks(size, most: fewest_marks(size))?.size == fewest_marks(size)
+  expect marks(size, most: fewest_marks(size) - 1) is none
 }

@@ -13,7 +13,9 @@ import ./field { Field }
 pub fn perfect_cover(size: Count) -> Cover? {
   require size >= 1
 
-  claim if result is some(cover) { cover.size == size }
+  claim if result is some(cover) {
+    cover.size == size and cover.offsets.size <= size.isqrt() + 1
+  }
 
   order = size.isqrt()
   if order * order + order + 1 != size { return none }
