@@ -12,7 +12,7 @@ import ./dropout
 import ./layout { Layout }
 import ./ledger {
   Gain, Ledger, only_heirs_change, others_keep_their_work, walk_has_just_the_owned_pairs,
-  walk_reads_every_extra_block, walk_reads_only_held_blocks,
+  walk_reads_every_extra_block, walk_reads_only_held_blocks, walks_fit_in_an_int,
 }
 import ./problem
 import ./run { total_size }
@@ -78,6 +78,8 @@ pub fn Plan.worker_count(self) -> Int { @ledger.layout.worker_count() }
 
 // The pattern, in order. Worker w starts with block (w + offset) % worker_count for each offset.
 pub fn Plan.offsets(self) -> List<Int> {
+  claim never panics
+  claim terminates
   claim result.is_sorted() and result.all_distinct(offset => offset)
   claim every offset: Int { result.has(offset) == @has_offset(offset) }
   claim result.size <= (3 * @worker_count() / 2).isqrt() + 2
@@ -87,6 +89,8 @@ pub fn Plan.offsets(self) -> List<Int> {
 
 // The blocks that a worker has to hold, in order. Blocks with no items are left out.
 pub fn Plan.blocks(self, worker: Int) -> List<Block> fails Problem {
+  claim never panics
+  claim terminates
   claim succeeds == @has_worker(worker)
   claim if succeeds { @is_block_list(result) }
   claim if succeeds {
@@ -126,6 +130,8 @@ pub fn Plan.blocks(self, worker: Int) -> List<Block> fails Problem {
 
 // The block that an item is in.
 pub fn Plan.block_of(self, item: Int) -> Block fails Problem {
+  claim never panics
+  claim terminates
   claim succeeds == (0 <= item < @item_count())
   claim if succeeds { @is_block(result) and result.has(item) }
 
@@ -134,26 +140,34 @@ pub fn Plan.block_of(self, item: Int) -> Block fails Problem {
 
 // The length of a worker's whole walk, worked out without walking it.
 pub fn Plan.pair_count(self, worker: Int) -> Int fails Problem {
+  claim never panics
+  claim terminates
   claim succeeds == @has_worker(worker)
   claim if succeeds { result == @pairs(worker).size }
 
+  proof walks_fit_in_an_int(@ledger)
   total_size(@ledger.runs(@checked_worker(worker)))
 }
 
 // A walk through a worker's pairs. To resume one, pass the `position` that it had reached.
 pub fn Plan.walk(self, worker: Int, from: Int = 0) -> Walk fails Problem {
+  claim never panics
+  claim terminates
   claim succeeds == (@has_worker(worker) and 0 <= from <= @pairs(worker).size)
   claim if succeeds {
     result.position == from and result.remaining() == @pairs(worker)[from..]
   }
 
   runs = @ledger.runs(@checked_worker(worker))
+  proof walks_fit_in_an_int(@ledger)
   if not 0 <= from <= total_size(runs) { fail Problem.bad_position(from) }
   walks.resume(runs, from)
 }
 
 // The worker whose walk has the pair of these two items, which may be given in either order.
 pub fn Plan.owner(self, a: Int, b: Int) -> Int fails Problem {
+  claim never panics
+  claim terminates
   claim succeeds == (a != b and 0 <= a < @item_count() and 0 <= b < @item_count())
   claim if succeeds {
     @is_only_owner(result, Pair { first: min(a, b), second: max(a, b) })
@@ -168,6 +182,8 @@ pub fn Plan.owner(self, a: Int, b: Int) -> Int fails Problem {
 }
 
 pub fn Plan.has_dropped_out(self, worker: Int) -> Bool fails Problem {
+  claim never panics
+  claim terminates
   claim succeeds == @has_worker(worker)
   claim if succeeds { result == @dropouts.any(dropout => dropout.worker == worker) }
 

@@ -2,7 +2,7 @@
 
 import ./blocks { Count }
 import ./heirs { Job }
-import ./ledger { Gain, Ledger }
+import ./ledger { Gain, Ledger, stored_runs_are_in_the_walk, walks_fit_in_an_int }
 import ./run { Run, split, total_size }
 
 // Returns each heir's gain. There has to be a survivor, unless the worker has finished its walk.
@@ -24,6 +24,10 @@ pub fn reassign(edit ledger: Ledger, worker: Count, position: Int) -> Map<Count,
 }
 
 fn choose_heirs(ledger: Ledger, worker: Count, runs: [Run]) -> List<Count> {
+  proved require ledger.is_sound()
+
+  proof walks_fit_in_an_int(ledger)
+  proof stored_runs_are_in_the_walk(ledger)
   jobs = runs.map(run => Job { pair_count: run.size(), blocks: ledger.layout.blocks_read_by(run) })
   inherited = List.filled_by(ledger.shares.size, other => {
     share = ledger.shares[other]

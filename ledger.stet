@@ -7,8 +7,8 @@ part proofs/ledger
 
 import ./blocks { Count }
 import ./layout { Layout, own_runs_have_each_pair_once, tile_is_dealt }
-import ./run { Run, pairs_in, runs_list_each_pair_once }
-import ./tile { Pair, Tile }
+import ./run { Run, distinct_pairs_are_limited, pairs_in, runs_list_each_pair_once }
+import ./tile { Pair, Tile, pairs_among }
 
 pub type Ledger {
   pub readonly layout: Layout,
@@ -163,6 +163,13 @@ pub spec fn Ledger.pairs(self, worker: Count) -> [Pair] {
   require worker < @shares.size
 
   pairs_in(@work(worker))
+}
+
+// The walks of the first few workers, one after another.
+pub spec fn Ledger.first_walks(self, count: Count) -> [Pair] {
+  require count <= @shares.size
+
+  if count == 0 { [] } else { @first_walks(count - 1) + @pairs(count - 1) }
 }
 
 // Whether each of a survivor's extra blocks has an item of a pair that it has inherited.

@@ -1,6 +1,7 @@
 // A worker's work is a list of runs.
 
-import ./tile { Pair, Tile, indexes_are_distinct }
+import ./blocks { Count, Span }
+import ./tile { Pair, Tile, indexes_are_distinct, pairs_among }
 
 // The pairs of a tile from index `start` up to, but not including, `end`.
 pub data Run { tile: Tile, start: Int, end: Int } where 0 <= start <= end <= tile.pair_count()
@@ -14,8 +15,12 @@ pub fn Run.has(self, pair: Pair) -> Bool {
 }
 
 pub fn total_size(runs: [Run]) -> Int {
-  claim result == pairs_in(runs).size
+  proved require pairs_in(runs).size <= Int.max_value()
 
+  claim result == pairs_in(runs).size
+  claim never panics
+
+  proof sizes_add_up(runs)
   runs.sum(run => run.size())
 }
 
@@ -82,5 +87,46 @@ pub proof fn runs_list_each_pair_once(runs: [Run], pair: Pair) {
     earlier = runs[..runs.size - 1]
     runs_list_each_pair_once(earlier, pair)
     run_lists_each_pair_once(last, pair)
+  }
+}
+
+pub proof fn sizes_add_up(runs: [Run]) {
+  claim pairs_in(runs).size == runs.sum(run => run.size())
+
+  if runs.size > 0 { sizes_add_up(runs[..runs.size - 1]) }
+}
+
+// A list with no pair twice is no longer than the tile that has all of the pairs.
+pub proof fn distinct_pairs_are_limited(pairs: [Pair], item_count: Count) {
+  require every pair: Pair {
+    pairs.count_of(pair) <= Int(pair.first < pair.second < item_count)
+  }
+
+  claim pairs.size <= pairs_among(item_count)
+
+  items = Span { start: 0, end: item_count }
+  whole = Run.whole(Tile { firsts: items, seconds: items })
+  prove every pair in pairs { whole.pairs().has(pair) } by {
+    count_of_positive(pairs, pair)
+    run_lists_each_pair_once(whole, pair)
+  }
+
+  pairs_seen_once_are_distinct(pairs)
+  pigeonhole(pairs, pair => pair, whole.pairs())
+}
+
+proof fn pairs_seen_once_are_distinct(pairs: [Pair]) {
+  require every pair: Pair { pairs.count_of(pair) <= 1 }
+
+  claim pairs.all_distinct(pair => pair)
+
+  if pairs.last() is some(last) {
+    earlier = pairs[..pairs.size - 1]
+    prove every pair: Pair {
+      pairs.count_of(pair) == earlier.count_of(pair) + Int(pair == last)
+    }
+
+    pairs_seen_once_are_distinct(earlier)
+    count_of_positive(earlier, last)
   }
 }

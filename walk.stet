@@ -18,9 +18,11 @@ pub type Walk {
   claim if @left_in_run > 0 {
     @tile.has(@latest) and @tile.index_of(@latest) + @left_in_run < @tile.pair_count()
   }
+  claim @position + max(@left_in_run, 0) + pairs_in(@runs[@runs_begun..]).size <= Int.max_value()
 
 pub fn resume(runs: [Run], position: Int) -> Walk {
   require position >= 0
+  proved require pairs_in(runs).size <= Int.max_value()
 
   claim result.position == position
   claim if position <= pairs_in(runs).size { result.remaining() == pairs_in(runs)[position..] }
@@ -40,6 +42,8 @@ pub fn resume(runs: [Run], position: Int) -> Walk {
 pub Walk is Iterator {
   // Returns the next pair, or none at the end.
   fn next(edit self) -> Pair? {
+    claim never panics
+    claim terminates
     claim if result is some(pair) {
       (old self).remaining() == [pair] + @remaining() and @position == old @position + 1
     } else {

@@ -282,3 +282,46 @@ pub proof fn walk_reads_every_extra_block(ledger: Ledger, worker: Count) {
     prove ledger.pairs(worker) == pairs_in(ledger.layout.own_runs(worker)) + pairs_in(share.runs)
   }
 }
+
+// The walks together have no pair twice, so they're no longer than the list of all pairs.
+pub proof fn walks_fit_in_an_int(ledger: Ledger) {
+  require ledger.is_sound()
+
+  claim ledger.first_walks(ledger.shares.size).size <= pairs_among(ledger.layout.item_count())
+  claim every worker in 0..ledger.shares.size { ledger.pairs(worker).size <= Int.max_value() }
+
+  walks = ledger.first_walks(ledger.shares.size)
+  prove every pair: Pair { walks.count_of(pair) <= Int(ledger.layout.has_pair(pair)) } by {
+    first_walks_have_their_own_pairs(ledger, ledger.shares.size, pair)
+  }
+
+  distinct_pairs_are_limited(walks, ledger.layout.item_count())
+  first_walks_are_longer(ledger, ledger.shares.size)
+}
+
+proof fn first_walks_have_their_own_pairs(ledger: Ledger, count: Count, pair: Pair) {
+  require ledger.is_sound(), count <= ledger.shares.size
+
+  claim ledger.first_walks(count).count_of(pair)
+    == Int(ledger.layout.has_pair(pair) and ledger.owner(pair) < count)
+
+  if count > 0 {
+    first_walks_have_their_own_pairs(ledger, count - 1, pair)
+    runs_list_each_pair_once(ledger.work(count - 1), pair)
+    prove ledger.accounts_for(count - 1, pair, 0, [])
+  }
+}
+
+proof fn first_walks_are_longer(ledger: Ledger, count: Count) {
+  require count <= ledger.shares.size
+
+  claim every worker in 0..count { ledger.pairs(worker).size <= ledger.first_walks(count).size }
+
+  if count > 0 { first_walks_are_longer(ledger, count - 1) }
+}
+
+pub proof fn stored_runs_are_in_the_walk(ledger: Ledger) {
+  claim every worker, share in ledger.shares {
+    pairs_in(share.runs).size <= ledger.pairs(worker).size
+  }
+}
