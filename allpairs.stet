@@ -11,8 +11,9 @@ import ./blocks { max_count }
 import ./dropout
 import ./layout { Layout }
 import ./ledger {
-  Gain, Ledger, only_heirs_change, others_keep_their_work, walk_has_just_the_owned_pairs,
-  walk_reads_every_extra_block, walk_reads_only_held_blocks, walks_fit_in_an_int,
+  Gain, Ledger, only_heirs_change, others_keep_their_work, someone_else_survives,
+  walk_has_just_the_owned_pairs, walk_reads_every_extra_block, walk_reads_only_held_blocks,
+  walks_fit_in_an_int,
 }
 import ./problem
 import ./run { total_size }
@@ -196,6 +197,8 @@ pub fn Plan.has_dropped_out(self, worker: Int) -> Bool fails Problem {
 //
 // A Walk that was made earlier doesn't grow. An heir resumes from its position to get the rest.
 pub fn Plan.drop_out(edit self, worker: Int, finished: Int = 0) -> List<Takeover> fails Problem {
+  claim never panics
+  claim terminates
   claim succeeds == (old self).can_drop_out(worker, finished)
   claim if fails { identical(self, old self) }
   claim @item_count() == (old self).item_count() and @worker_count() == (old self).worker_count()
@@ -244,6 +247,7 @@ pub fn Plan.drop_out(edit self, worker: Int, finished: Int = 0) -> List<Takeover
   is_last = @dropouts.size == @worker_count() - 1
   if is_last and finished < pair_count { fail Problem.no_survivor }
 
+  proof if not is_last { someone_else_survives(@ledger, worker) }
   spec before = @ledger
   gains = dropout.reassign(edit @ledger, worker, finished)
   proof others_keep_their_work(before, @ledger, worker)
@@ -253,6 +257,11 @@ pub fn Plan.drop_out(edit self, worker: Int, finished: Int = 0) -> List<Takeover
 }
 
 fn Plan.report(self, gains: Map<Count, Gain>) -> List<Takeover> {
+  proved require every _, gain in gains {
+    every index in gain.blocks { index < @worker_count() }
+  }
+
+  claim never panics
   claim every at in 1..result.size { result[at - 1].worker < result[at].worker }
   claim every heir, _ in gains { result.any(takeover => takeover.worker == heir) }
   claim every takeover in result {
@@ -291,6 +300,9 @@ fn Plan.block(self, index: Count) -> Block {
 }
 
 fn Plan.described(self, indexes: [Count]) -> List<Block> {
+  proved require every index in indexes { index < @worker_count() }
+
+  claim never panics
   claim result.size <= indexes.size
   claim if indexes.all_distinct(index => index) { @is_block_list(result) }
   claim every item in 0..@item_count() {

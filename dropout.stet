@@ -2,13 +2,23 @@
 
 import ./blocks { Count }
 import ./heirs { Job }
-import ./ledger { Gain, Ledger, stored_runs_are_in_the_walk, walks_fit_in_an_int }
-import ./run { Run, split, total_size }
+import ./ledger {
+  Gain, Ledger, loads_are_within_the_walks, work_reads_held_blocks, stored_runs_are_in_the_walk,
+  walks_fit_in_an_int,
+}
+import ./run { Run, pairs_in, sizes_add_up, split, total_size }
 
 // Returns each heir's gain. There has to be a survivor, unless the worker has finished its walk.
 pub fn reassign(edit ledger: Ledger, worker: Count, position: Int) -> Map<Count, Gain> {
   require worker < ledger.shares.size, position >= 0
   proved require ledger.is_sound()
+  proved require position >= ledger.pairs(worker).size or ledger.has_survivor_besides(worker)
+
+  claim never panics
+  claim terminates
+  claim every _, gain in result {
+    every block in gain.blocks { block < ledger.shares.size }
+  }
 
   claim ledger.is_sound() and ledger.only_moved_from(old ledger, worker)
   claim ledger.is_reported_by(result, old ledger, worker)
@@ -24,20 +34,73 @@ pub fn reassign(edit ledger: Ledger, worker: Count, position: Int) -> Map<Count,
 }
 
 fn choose_heirs(ledger: Ledger, worker: Count, runs: [Run]) -> List<Count> {
-  proved require ledger.is_sound()
+  require worker < ledger.shares.size
+  proved require ledger.is_sound(), runs.size == 0 or ledger.has_survivor_besides(worker)
+  proved require pairs_in(runs).size <= ledger.pairs(worker).size
+  proved require every run in runs { ledger.is_part_of_work(worker, run) }
+
+  claim never panics
+  claim terminates
+  claim result.size == runs.size
+  claim every heir in result { ledger.can_inherit(heir, worker) }
+
+  jobs = jobs_for(ledger, worker, runs)
+  inherited = loads_without(ledger, worker)
+  proof walks_fit_in_an_int(ledger)
+  holders = holders_of(ledger, ledger.blocks(worker))
+  prove heirs.loads_fit(jobs, inherited)
+  heirs.choose(jobs, inherited, holders)
+}
+
+fn jobs_for(ledger: Ledger, worker: Count, runs: [Run]) -> List<Job> {
+  proved require worker < ledger.shares.size, ledger.is_sound()
+  proved require every run in runs { ledger.is_part_of_work(worker, run) }
+
+  claim never panics
+  claim result.size == runs.size and result.sum(job => job.pair_count) == pairs_in(runs).size
+  claim every job in result {
+    every block in job.blocks { block < ledger.shares.size and ledger.holds(worker, block) }
+  }
+
+  proof sizes_add_up(runs)
+  prove every run in runs { ledger.holds_blocks_of(worker, run) } by {
+    work_reads_held_blocks(ledger, worker, run)
+  }
+
+  runs.map(run => Job { pair_count: run.size(), blocks: ledger.layout.blocks_read_by(run) })
+}
+
+// How many pairs each worker has inherited, or none if it can't inherit from this one.
+fn loads_without(ledger: Ledger, lost: Count) -> List<Int?> {
+  proved require lost < ledger.shares.size, ledger.is_sound()
+
+  claim never panics
+  claim result.size == ledger.shares.size
+  claim every other, load in result {
+    (load is not none) == ledger.can_inherit(other, lost) and (load else 0) >= 0
+  }
+
+  claim result.sum(load => load else 0) + ledger.pairs(lost).size
+    <= ledger.first_walks(ledger.shares.size).size
 
   proof walks_fit_in_an_int(ledger)
   proof stored_runs_are_in_the_walk(ledger)
-  jobs = runs.map(run => Job { pair_count: run.size(), blocks: ledger.layout.blocks_read_by(run) })
-  inherited = List.filled_by(ledger.shares.size, other => {
+  loads = List.filled_by(ledger.shares.size, other => {
     share = ledger.shares[other]
-    if other == worker or share.has_dropped_out { none } else { some(total_size(share.runs)) }
+    if other == lost or share.has_dropped_out { none } else { some(total_size(share.runs)) }
   })
 
-  heirs.choose(jobs, inherited, holders_of(ledger, ledger.blocks(worker)))
+  proof loads_are_within_the_walks(ledger, lost, loads)
+  loads
 }
 
 fn holders_of(ledger: Ledger, blocks: [Count]) -> Map<Count, Set<Count>> {
+  proved require every block in blocks { block < ledger.shares.size }
+
+  claim never panics
+  claim heirs.are_workers(result, ledger.shares.size)
+    and every block in blocks { result.has(block) }
+
   var holders = Map.of(blocks, block => (block, Set.of(ledger.layout.holders_of(block))))
   for worker, share in ledger.shares {
     if share.has_dropped_out { continue }

@@ -3,7 +3,9 @@
 // The aim is for the survivors to inherit about as many pairs as one another, over all dropouts,
 // and to fetch few blocks. Any choice of survivors would give a correct plan.
 
-import ./blocks { Count }
+part proofs/heirs
+
+import ./blocks { Count, max_count }
 
 // A run that needs a new worker, and the two blocks that it reads, which may be the same one.
 pub data Job { pair_count: Int, blocks: [Count; 2] } where pair_count > 0
@@ -13,13 +15,36 @@ pub data Job { pair_count: Int, blocks: [Count; 2] } where pair_count > 0
 // `inherited` says how many pairs each worker has inherited so far, and has none for one that's
 // gone. `holders` says who holds each block that a job reads.
 pub fn choose(jobs: [Job], inherited: [Int?], take holders: Map<Count, Set<Count>>) -> List<Count> {
+  proved require can_choose(jobs, inherited, holders)
+
+  claim never panics
+  claim terminates
+  claim result.size == jobs.size
+  claim every heir in result { heir < inherited.size and inherited[heir] is not none }
+
   if jobs.is_empty() { return [] }
   room = room_below_fair_share(jobs, inherited)
   var chooser = Chooser { room, holders, first_with_room: 0 }
   var heirs: List<Count> = List.filled(jobs.size, 0)
 
   // The small jobs come last, so that they fill the gaps.
-  for at in List.filled_by(jobs.size, at => at).sorted_by(at => -jobs[at].pair_count) {
+  order = List.filled_by(jobs.size, at => at).sorted_by(at => -jobs[at].pair_count)
+  proof order_has_every_job(jobs, order)
+  for done, at in order {
+    invariant chooser.room.size == inherited.size
+    invariant chooser.room.sum() >= order[done..].sum(next => pairs_of(jobs, next))
+    invariant every worker, left in chooser.room { left <= 0 or inherited[worker] is not none }
+    invariant every job in jobs {
+      every block in job.blocks { chooser.holders.has(block) }
+    }
+
+    invariant every placed in order[..done] {
+      heirs[placed] < inherited.size and inherited[heirs[placed]] is not none
+    }
+
+    prove order[done..].sum(next => pairs_of(jobs, next))
+      == jobs[at].pair_count + order[done + 1..].sum(next => pairs_of(jobs, next))
+    prove order[done + 1..].sum(next => pairs_of(jobs, next)) >= 0
     heirs[at] = chooser.assign(jobs[at])
   }
 
@@ -28,15 +53,35 @@ pub fn choose(jobs: [Job], inherited: [Int?], take holders: Map<Count, Set<Count
 
 // The survivors' room adds up to at least the jobs, so somebody has room while a job is left.
 fn room_below_fair_share(jobs: [Job], inherited: [Int?]) -> List<Int> {
+  proved require any load in inherited { load is not none }
+  proved require loads_fit(jobs, inherited)
+
+  claim never panics
+  claim result.size == inherited.size and result.sum() >= jobs.sum(job => job.pair_count)
+  claim every worker, left in result { left <= 0 or inherited[worker] is not none }
+
   loads = inherited.filter_map(load => load)
+  proof survivors_have_all_of_the_load(inherited)
   fair_share = (loads.sum() + jobs.sum(job => job.pair_count)).ceil_div(loads.size)
-  inherited.map(load => if load is some(pairs) { fair_share - pairs } else { 0 })
+  room = inherited.map(load => if load is some(pairs) { fair_share - pairs } else { 0 })
+  proof room_adds_up(inherited, fair_share, room)
+  room
 }
 
 type Chooser { room: List<Int>, holders: Map<Count, Set<Count>>, first_with_room: Count }
+  claim @first_with_room <= @room.size <= max_count
+  claim every worker in 0..@first_with_room { @room[worker] <= 0 }
+  claim are_workers(@holders, @room.size)
 
 // A job isn't cut to fit its heir's room, since each piece could cost somebody a block.
 fn Chooser.assign(edit self, job: Job) -> Count {
+  proved require @room.sum() > 0, every block in job.blocks { @holders.has(block) }
+
+  claim never panics
+  claim result < @room.size and (old @room)[result] > 0
+  claim @room == (old @room).with_item_at(result, (old @room)[result] - job.pair_count)
+  claim every block: Count { @holders.has(block) == (old @holders).has(block) }
+
   heir = @best_holder(job) else @anyone_with_room()
   @room[heir] -= job.pair_count
   for block in job.blocks { @holders[block].add(heir) }
@@ -46,6 +91,11 @@ fn Chooser.assign(edit self, job: Job) -> Count {
 // Of the workers with room that hold one of the blocks, prefers those that hold both, and then the
 // one with the most room.
 fn Chooser.best_holder(self, job: Job) -> Count? {
+  proved require every block in job.blocks { @holders.has(block) }
+
+  claim never panics
+  claim if result is some(worker) { worker < @room.size and @room[worker] > 0 }
+
   var best: Count? = none, best_rank = (false, 0)
   for side, block in job.blocks {
     holders_of_other = @holders[job.blocks[1 - side]]
@@ -60,6 +110,43 @@ fn Chooser.best_holder(self, job: Job) -> Count? {
 }
 
 fn Chooser.anyone_with_room(edit self) -> Count {
-  while @room[@first_with_room] <= 0 { @first_with_room += 1 }
+  proved require @room.sum() > 0
+
+  claim never panics
+  claim terminates
+  claim result < @room.size and @room[result] > 0
+
+  prove any left in @room { left > 0 }
+  while @room[@first_with_room] <= 0 {
+    invariant @first_with_room < @room.size
+    invariant every worker in 0..@first_with_room { @room[worker] <= 0 }
+    decreases @room.size - @first_with_room
+
+    @first_with_room += 1
+  }
+
   @first_with_room
+}
+
+// The claims above are written in terms of these definitions, which are never compiled.
+
+pub spec fn can_choose(jobs: [Job], inherited: [Int?], holders: Map<Count, Set<Count>>) -> Bool {
+  inherited.size <= max_count
+    and (jobs.size == 0 or any load in inherited { load is not none })
+    and loads_fit(jobs, inherited)
+    and are_workers(holders, inherited.size)
+    and every job in jobs {
+      every block in job.blocks { holders.has(block) }
+    }
+}
+
+pub spec fn loads_fit(jobs: [Job], inherited: [Int?]) -> Bool {
+  (every load in inherited { (load else 0) >= 0 })
+    and inherited.sum(load => load else 0) + jobs.sum(job => job.pair_count) <= Int.max_value()
+}
+
+pub spec fn are_workers(holders: Map<Count, Set<Count>>, worker_count: Int) -> Bool {
+  every _, workers in holders {
+    every worker in workers { worker < worker_count }
+  }
 }

@@ -49,6 +49,8 @@ pub fn Layout.blocks_of(self, worker: Count) -> List<Count> {
 pub fn Layout.holders_of(self, block: Count) -> List<Count> {
   require block < @worker_count()
 
+  claim every worker in result { worker < @worker_count() }
+
   @cover.offsets.map(offset => behind(block, offset, @worker_count()))
 }
 

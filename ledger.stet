@@ -99,23 +99,28 @@ pub fn Ledger.retire(
     any run in @work(worker) { run.tile == part.tile }
   }
 
+  claim never panics
   claim @is_sound() and @only_moved_from(old self, worker)
   claim @is_reported_by(result, old self, worker)
   claim @work(worker) == old finished and @shares[worker].has_dropped_out
   claim identical(@shares[worker].extra_blocks, old @shares[worker].extra_blocks)
 
   spec before = self
+  proof walks_fit_in_an_int(self)
   @shares[worker].has_dropped_out = true
   @shares[worker].runs = finished
   proof leaving_is_accounted_for(before, self, worker, unfinished)
   var gains = Map<Count, Gain>()
   for at, run in unfinished {
     invariant @is_reported_by(gains, before, worker)
+    invariant every _, gain in gains { gain.pair_count <= pairs_in(unfinished[..at]).size }
     invariant @only_moved_from(before, worker)
     invariant @work(worker) == old finished and @shares[worker].has_dropped_out
     invariant identical(@shares[worker].extra_blocks, before.shares[worker].extra_blocks)
     invariant @is_sound_with(worker, unfinished[at..])
 
+    prove pairs_in(unfinished[..at + 1]).size == pairs_in(unfinished[..at]).size + run.size()
+    prove pairs_in(unfinished) == pairs_in(unfinished[..at + 1]) + pairs_in(unfinished[at + 1..])
     spec earlier = self
     spec earlier_gains = gains
     @hand_over(run, heirs[at], edit gains.get_or_insert(heirs[at], Gain {}))
@@ -131,12 +136,15 @@ pub fn Ledger.retire(
 fn Ledger.hand_over(edit self, run: Run, heir: Count, edit gain: Gain) {
   require heir < @shares.size and not @shares[heir].has_dropped_out
   proved require @layout.is_dealt(run.tile), run.size() > 0
+  proved require gain.pair_count + run.size() <= Int.max_value()
 
+  claim never panics
   claim @is_after_handover(old self, run, heir)
   claim gain.pair_count == old gain.pair_count + run.size()
   claim (old gain.blocks).is_prefix_of(gain.blocks)
   claim @has_new_blocks(old self, heir, gain.blocks[old gain.blocks.size..])
 
+  prove @layout.has_pair(run.tile.pair_at(run.start))
   spec earlier = @shares[heir]
   @handovers.get_or_insert(run.tile, []).push(Handover { run, heir })
   @shares[heir].runs.push(run)
@@ -163,6 +171,27 @@ pub spec fn Ledger.pairs(self, worker: Count) -> [Pair] {
   require worker < @shares.size
 
   pairs_in(@work(worker))
+}
+
+pub spec fn Ledger.can_inherit(self, heir: Int, lost: Count) -> Bool {
+  0 <= heir < @shares.size and heir != lost and not @shares[heir].has_dropped_out
+}
+
+pub spec fn Ledger.has_survivor_besides(self, lost: Count) -> Bool {
+  any heir in 0..@shares.size { @can_inherit(heir, lost) }
+}
+
+// Whether a run has some pairs, from one of a worker's tiles.
+pub spec fn Ledger.is_part_of_work(self, worker: Count, part: Run) -> Bool {
+  worker < @shares.size and part.size() > 0 and any run in @work(worker) { run.tile == part.tile }
+}
+
+pub spec fn Ledger.holds_blocks_of(self, worker: Count, run: Run) -> Bool {
+  worker < @shares.size
+    and run.tile.firsts.start < @layout.item_count()
+    and run.tile.seconds.start < @layout.item_count()
+    and @holds(worker, @layout.blocks.block_of(run.tile.firsts.start))
+    and @holds(worker, @layout.blocks.block_of(run.tile.seconds.start))
 }
 
 // The walks of the first few workers, one after another.

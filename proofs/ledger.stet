@@ -325,3 +325,39 @@ pub proof fn stored_runs_are_in_the_walk(ledger: Ledger) {
     pairs_in(share.runs).size <= ledger.pairs(worker).size
   }
 }
+
+pub proof fn loads_are_within_the_walks(ledger: Ledger, lost: Count, loads: [Int?]) {
+  require lost < ledger.shares.size, loads.size <= ledger.shares.size
+  require every worker, load in loads {
+    (load else 0) <= if worker == lost { 0 } else { ledger.pairs(worker).size }
+  }
+
+  claim loads.sum(load => load else 0)
+      + (if lost < loads.size { ledger.pairs(lost).size } else { 0 })
+    <= ledger.first_walks(loads.size).size
+
+  if loads.size > 0 {
+    loads_are_within_the_walks(ledger, lost, loads[..loads.size - 1])
+  }
+}
+
+pub proof fn work_reads_held_blocks(ledger: Ledger, worker: Count, run: Run) {
+  require ledger.is_sound(), ledger.is_part_of_work(worker, run)
+
+  claim ledger.holds_blocks_of(worker, run)
+
+  pair = run.tile.pair_at(run.start)
+  prove ledger.layout.is_dealt(run.tile) and ledger.can_compare(worker, run.tile)
+  prove run.tile.has(pair) and ledger.holds_items(worker, pair)
+}
+
+pub proof fn someone_else_survives(ledger: Ledger, lost: Count) {
+  require lost < ledger.shares.size, not ledger.shares[lost].has_dropped_out
+  require ledger.shares.count(share => share.has_dropped_out) != ledger.shares.size - 1
+
+  claim ledger.has_survivor_besides(lost)
+
+  if not ledger.has_survivor_besides(lost) {
+    count_differs_at(ledger.shares, lost, share => share.has_dropped_out, _ => true)
+  }
+}
