@@ -40,7 +40,8 @@ pub data Dropout { worker: Int, finished: Int }
 pub data Takeover { worker: Int, pair_count: Int, extra_blocks: List<Block> }
 
 // Says who holds which items, and who compares which pairs. It depends only on the calls that made
-// it, so each machine can work out its own copy.
+// it, so each machine can work out its own copy. `uses nothing` keeps clocks and chance out of
+// them.
 pub type Plan {
   ledger: Ledger,
   // To rebuild this plan, make a new one with the same counts and repeat these in order.
@@ -55,7 +56,7 @@ pub type Plan {
     share.has_dropped_out == @dropouts.any(dropout => dropout.worker == worker)
   }
 
-pub fn Plan.new(item_count: Int, worker_count: Int) -> Plan fails Problem {
+pub fn Plan.new(item_count: Int, worker_count: Int) -> Plan fails Problem uses nothing {
   claim succeeds == (0 <= item_count < 1 << 32 and 1 <= worker_count < 1 << 32)
   claim if succeeds {
     result.item_count() == item_count and result.worker_count() == worker_count
@@ -196,7 +197,8 @@ pub fn Plan.has_dropped_out(self, worker: Int) -> Bool fails Problem {
 // stay with it.
 //
 // A Walk that was made earlier doesn't grow. An heir resumes from its position to get the rest.
-pub fn Plan.drop_out(edit self, worker: Int, finished: Int = 0) -> List<Takeover> fails Problem {
+pub fn Plan.drop_out(edit self, worker: Int, finished: Int = 0) -> List<Takeover> fails Problem
+    uses nothing {
   claim never panics
   claim terminates
   claim succeeds == (old self).can_drop_out(worker, finished)
