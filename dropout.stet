@@ -84,7 +84,6 @@ fn loads_without(ledger: Ledger, lost: Count) -> List<Int?> {
     <= ledger.first_walks(ledger.shares.size).size
 
   proof walks_fit_in_an_int(ledger)
-  proof stored_runs_are_in_the_walk(ledger)
   loads = List.filled_by(ledger.shares.size, other => {
     share = ledger.shares[other]
     if other == lost or share.has_dropped_out { none } else { some(total_size(share.runs)) }

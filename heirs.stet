@@ -31,7 +31,6 @@ pub fn choose(jobs: [Job], inherited: [Int?], take holders: Map<Count, Set<Count
   order = List.filled_by(jobs.size, at => at).sorted_by(at => -jobs[at].pair_count)
   proof order_has_every_job(jobs, order)
   for done, at in order {
-    invariant chooser.room.size == inherited.size
     invariant chooser.room.sum() >= order[done..].sum(next => pairs_of(jobs, next))
     invariant every worker, left in chooser.room { left <= 0 or inherited[worker] is not none }
     invariant every job in jobs {
@@ -116,10 +115,7 @@ fn Chooser.anyone_with_room(edit self) -> Count {
   claim terminates
   claim result < @room.size and @room[result] > 0
 
-  prove any left in @room { left > 0 }
   while @room[@first_with_room] <= 0 {
-    invariant @first_with_room < @room.size
-    invariant every worker in 0..@first_with_room { @room[worker] <= 0 }
     decreases @room.size - @first_with_room
 
     @first_with_room += 1

@@ -116,7 +116,9 @@ pub fn Ledger.retire(
     invariant every _, gain in gains { gain.pair_count <= pairs_in(unfinished[..at]).size }
     invariant @only_moved_from(before, worker)
     invariant @work(worker) == old finished and @shares[worker].has_dropped_out
-    invariant identical(@shares[worker].extra_blocks, before.shares[worker].extra_blocks)
+
+    // The runs that are still waiting count as the lost worker's, so no pair is ever unaccounted
+    // for.
     invariant @is_sound_with(worker, unfinished[at..])
 
     prove pairs_in(unfinished[..at + 1]).size == pairs_in(unfinished[..at]).size + run.size()

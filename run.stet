@@ -106,27 +106,7 @@ pub proof fn distinct_pairs_are_limited(pairs: [Pair], item_count: Count) {
 
   items = Span { start: 0, end: item_count }
   whole = Run.whole(Tile { firsts: items, seconds: items })
-  prove every pair in pairs { whole.pairs().has(pair) } by {
-    count_of_positive(pairs, pair)
-    run_lists_each_pair_once(whole, pair)
-  }
+  prove every pair in pairs { whole.pairs().has(pair) } by { run_lists_each_pair_once(whole, pair) }
 
-  pairs_seen_once_are_distinct(pairs)
   pigeonhole(pairs, pair => pair, whole.pairs())
-}
-
-proof fn pairs_seen_once_are_distinct(pairs: [Pair]) {
-  require every pair: Pair { pairs.count_of(pair) <= 1 }
-
-  claim pairs.all_distinct(pair => pair)
-
-  if pairs.last() is some(last) {
-    earlier = pairs[..pairs.size - 1]
-    prove every pair: Pair {
-      pairs.count_of(pair) == earlier.count_of(pair) + Int(pair == last)
-    }
-
-    pairs_seen_once_are_distinct(earlier)
-    count_of_positive(earlier, last)
-  }
 }

@@ -27,8 +27,6 @@ pub fn Cover.of(size: Count, marks: [Count]) -> Cover? {
     invariant are_measured(found, marks, size)
 
     for to in marks {
-      invariant are_measured(found, marks, size)
-
       distance = behind(to, from, size)
       if distance < found.size and found[distance] is none { found[distance] = from }
     }
@@ -36,8 +34,6 @@ pub fn Cover.of(size: Count, marks: [Count]) -> Cover? {
 
   var offsets = Set<Count>(), anchors = List<Count>()
   for distance, each in found {
-    invariant every offset in offsets { marks.has(offset) }
-
     anchor = try each
     offsets.add(anchor)
     offsets.add(ahead(anchor, distance, size))

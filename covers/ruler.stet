@@ -19,9 +19,7 @@ pub fn marks(size: Count) -> List<Count> {
   ruler = with_fewest_marks(size / 2)
   proof some_ruler_is_short(size)
   var marks: List<Count> = [0], position = 0
-  for at, (gap, times) in ruler.gaps() {
-    invariant marks.size == 1 + ruler.gaps()[..at].sum(each => each.1)
-
+  for (gap, times) in ruler.gaps() {
     for _ in 0..times {
       position = (position + gap).floor_mod(size)
       marks.push(position)
@@ -78,12 +76,8 @@ proof fn some_ruler_is_short(size: Count) {
 
   claim 0 <= r <= (size / 2).isqrt() and marks_to_reach(size / 2, r) <= most
 
-  length = size / 2
-  rest = (most - 1) % 6
-  s = most - 4 * r - 3
-  prove most >= 3 and s >= 0
-  prove 3 * length < (6 * r + rest) * (6 * r + rest)
-  prove length <= 4 * r * r + 8 * r + 3 + s * (4 * r + 3) by { cases rest }
-  prove (most - 2) * (most - 2) <= 3 * length + 1
-  prove r * r <= length by { cases rest }
+  // With the marks that are left over as its long gaps, that ruler reaches half the circle.
+  prove size / 2 <= 4 * r * r + 8 * r + 3 + (most - 4 * r - 3) * (4 * r + 3) by {
+    cases (most - 1) % 6
+  }
 }

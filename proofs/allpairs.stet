@@ -14,9 +14,4 @@ proof fn held_block_is_needed(plan: Plan, worker: Count, block: Block) {
   prove blocks.block_of(block.start) == block.index
   prove plan.is_dealt(worker, block.start) == plan.ledger.layout.holds(worker, block.index)
   walk_reads_every_extra_block(plan.ledger, worker)
-  prove every pair in plan.pairs(worker) {
-    if plan.ledger.layout.reads(pair, block.index) {
-      block.has(pair.first) or block.has(pair.second)
-    }
-  }
 }

@@ -14,8 +14,6 @@ proof fn order_has_every_job(jobs: [Job], order: [Int]) {
   claim order.sum(at => pairs_of(jobs, at)) == jobs.sum(job => job.pair_count)
   claim every at in 0..jobs.size { order.has(at) }
   claim every at in order { 0 <= at < jobs.size }
-
-  permutation_sum(order, range_list(0, jobs.size), at => pairs_of(jobs, at))
 }
 
 proof fn survivors_have_all_of_the_load(inherited: [Int?]) {

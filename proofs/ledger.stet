@@ -70,16 +70,9 @@ proof fn handover_is_accounted_for(
 
   claim after.is_sound_with(lost, waiting[1..]) and after.only_moved_from(before, lost)
 
-  run = waiting[0]
-  prove every pair: Pair {
-    times_in(waiting, pair) == Int(run.has(pair)) + times_in(waiting[1..], pair)
-  }
-
   prove every worker in 0..after.shares.size {
     every pair: Pair { after.accounts_for(worker, pair, lost, waiting[1..]) }
   } by {
-    prove before.accounts_for(worker, pair, lost, waiting)
-    prove before.accounts_for(lost, pair, lost, waiting)
     pair_follows_its_run(before, after, lost, waiting, heir, worker, pair)
   }
 
@@ -194,8 +187,6 @@ proof fn new_blocks_add_up(
   claim third.has_new_blocks(first, worker, earlier + later)
 
   prove every block in earlier { second.holds(worker, block) }
-  prove every block in later { not second.holds(worker, block) }
-  prove (earlier + later).all_distinct(block => block)
 }
 
 proof fn moves_add_up(first: Ledger, second: Ledger, third: Ledger, lost: Count) {
@@ -264,7 +255,6 @@ proof fn new_blocks_are_needed(layout: Layout, before: Share, after: Share, run:
 
   prove pairs_in(after.runs) == pairs_in(before.runs) + run.pairs()
   prove run.pairs()[0] == run.tile.pair_at(run.start)
-  prove pairs_in(after.runs).has(run.tile.pair_at(run.start))
 }
 
 pub proof fn walk_reads_every_extra_block(ledger: Ledger, worker: Count) {
@@ -277,10 +267,7 @@ pub proof fn walk_reads_every_extra_block(ledger: Ledger, worker: Count) {
   }
 
   share = ledger.shares[worker]
-  if not share.has_dropped_out {
-    prove needs_its_blocks(share, ledger.layout)
-    prove ledger.pairs(worker) == pairs_in(ledger.layout.own_runs(worker)) + pairs_in(share.runs)
-  }
+  if not share.has_dropped_out { prove needs_its_blocks(share, ledger.layout) }
 }
 
 // The walks together have no pair twice, so they're no longer than the list of all pairs.
@@ -308,7 +295,6 @@ proof fn first_walks_have_their_own_pairs(ledger: Ledger, count: Count, pair: Pa
   if count > 0 {
     first_walks_have_their_own_pairs(ledger, count - 1, pair)
     runs_list_each_pair_once(ledger.work(count - 1), pair)
-    prove ledger.accounts_for(count - 1, pair, 0, [])
   }
 }
 
@@ -356,8 +342,4 @@ pub proof fn someone_else_survives(ledger: Ledger, lost: Count) {
   require ledger.shares.count(share => share.has_dropped_out) != ledger.shares.size - 1
 
   claim ledger.has_survivor_besides(lost)
-
-  if not ledger.has_survivor_besides(lost) {
-    count_differs_at(ledger.shares, lost, share => share.has_dropped_out, _ => true)
-  }
 }
