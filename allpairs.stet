@@ -255,7 +255,9 @@ pub fn Plan.drop_out(edit self, worker: Int, finished: Int = 0) -> List<Takeover
   proof others_keep_their_work(before, @ledger, worker)
   proof only_heirs_change(before, @ledger, worker, gains)
   @dropouts.push(Dropout { worker, finished })
-  @report(gains)
+  takeovers = @report(gains)
+  proof report_is_exact(old self, self, worker, gains, takeovers)
+  takeovers
 }
 
 fn Plan.report(self, gains: Map<Count, Gain>) -> List<Takeover> {

@@ -15,3 +15,22 @@ proof fn held_block_is_needed(plan: Plan, worker: Count, block: Block) {
   prove plan.is_dealt(worker, block.start) == plan.ledger.layout.holds(worker, block.index)
   walk_reads_every_extra_block(plan.ledger, worker)
 }
+
+proof fn report_is_exact(
+  before: Plan,
+  after: Plan,
+  lost: Count,
+  gains: Map<Count, Gain>,
+  takeovers: [Takeover],
+) {
+  require after.ledger.is_reported_by(gains, before.ledger, lost)
+  require every takeover in takeovers {
+    0 <= takeover.worker <= max_count
+      and gains.has(takeover.worker)
+      and after.describes(takeover, gains[takeover.worker])
+  }
+
+  claim every takeover in takeovers { after.has_taken_over(before, takeover) } by {
+    prove after.ledger.has_gained(before.ledger, takeover.worker, gains[takeover.worker])
+  }
+}
