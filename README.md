@@ -64,12 +64,34 @@ A walk takes about 2 ns a pair, and `owner` well under a microsecond. Time and m
 | 1,000,000 | 30 ms | 20 ms | 20 s |
 
 ## What's proved
-These hold for any counts and after any dropouts, for every call that returns:
+These hold for any counts, once `Plan.new` has returned, and after any dropouts.
+
+**Pairs**
 - Every pair of distinct items is in exactly one worker's walk, once, and `owner` names that worker. The walks have nothing else.
-- A worker's blocks have both items of every pair in its walk.
 - `pair_count` is the length of the walk, and a resumed walk yields exactly the pairs from that position on.
+
+**Blocks**
+- The blocks differ in size by at most one item, and `block_of` gives the one that has an item.
+- A worker's blocks have both items of every pair in its walk. They're listed in order, once each, and none is empty.
+- A worker starts with just the blocks of its rotated pattern. `offsets` gives that pattern in order, and it has at most √(1.5 × workers) + 2 offsets.
+- A survivor holds another block only if a pair in its walk reads it. There's no other limit on those, and the last survivor may need them all.
+
+**Dropouts**
 - A dropout leaves every other worker's pairs where they were in its walk, and only adds to the end. The lost worker keeps just the pairs that it had finished.
+- Nobody loses a block. A worker that has dropped out gains no blocks or pairs, then or later.
+- `drop_out` reports each heir once, in order, with exactly the number of pairs and the blocks that it gained. The other survivors' walks and blocks don't change.
+- `dropouts` lists the accepted dropouts in order, and `has_dropped_out` agrees with it. A refused one changes nothing.
 
-**Checked on every call,** with a panic if a bug broke it: that the offsets cover every distance, and that each heir is a survivor.
+**Calls**
+- A call is refused only for a number that's out of range, an item paired with itself, a worker that has already dropped out, or a last worker that hasn't finished. Those are always refused.
+- Every call in the table apart from `Plan.new`, and a walk's `next`, comes to an end with no panic or overflow. So `drop_out` always finds heirs.
 
-**Only tested:** that calls do return; that the pair counts and extra blocks which `drop_out` reports are exact; that covers are small, and workers hold no more than the pattern and their extra blocks; that loads are even; and that the same calls give the same plan.
+The proofs take Stet's standard library as given, and say nothing about time or running out of memory.
+
+**Checked by `Plan.new` on every call,** with a panic if a bug broke it: that the offsets cover every distance.
+
+**Only tested:**
+- That `Plan.new` returns. It's tried for every worker count up to 10,000, every perfect cover up to 250,000, and a million.
+- That the searched and the perfect covers are the smallest possible, that loads are even, and that heirs fetch few blocks.
+- Which `Problem` a refused call fails with.
+- That the same calls give the same plan, from one version to the next. The covers of the counts above are pinned, and so are the heirs of some dropouts for each count from 4 to 200. The compiler checks that `Plan.new` and `drop_out` read no clock, random source or other port.
