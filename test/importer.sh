@@ -1,5 +1,5 @@
 #!/bin/sh
-# Adds the package to a new project, as README.md says to, and releases the README's example.
+# Adds the package to a new project, as README.md says to, and uses it from there.
 #
 # A user's release proves the package's claims again, and takes less for granted than the package's
 # own `stet prove` does. So only a separate project shows that users can ship it.
@@ -13,6 +13,33 @@ stet new "$scratch/app" tool empty
 cd "$scratch/app"
 stet add "$package" you/allpairs
 
+echo "== The README's example"
 sed -n '/^```stet$/,/^```$/p' "$package/README.md" | grep -v '^```' > src/main.stet
 stet release
 out/main | grep -x 'worker 0 now compares 20 with 21'
+
+# Which claims are proved again depends on what a program calls, so each method is tried alone.
+for method in $(sed -n 's/^pub fn Plan\.\([a-z_]*\)([a-z ]*self.*/\1/p' "$package/allpairs.stet"); do
+  case $method in
+    item_count | worker_count | offsets) call="$method()" ;;
+    owner) call='owner(0, 1)' ;;
+    walk) call='walk(0).next()' ;;
+    *) call="$method(0)" ;;
+  esac
+
+  echo "== Just $call"
+  cat > src/main.stet <<END
+import you/allpairs { Plan }
+
+fn main() {
+  var plan = Plan.new(70, 7)
+  _ = plan.$call
+}
+END
+  stet prove --thorough
+done
+
+echo "== A caller that relies on the claims"
+sed 's|^import allpairs|import you/allpairs|' "$package/test/promises.stet" > src/main.stet
+echo 'fn main() {}' >> src/main.stet
+stet prove --thorough
