@@ -274,11 +274,19 @@ fn Plan.report(self, gains: Map<Count, Gain>) -> List<Takeover> {
       and @describes(takeover, gains[takeover.worker])
   }
 
-  takeovers = gains.map((heir, gain) => {
-    Takeover { worker: heir, pair_count: gain.pair_count, extra_blocks: @described(gain.blocks) }
-  })
+  heirs = gains.keys().sorted()
 
-  takeovers.sorted_by(takeover => takeover.worker)
+  // Inside `gains.map`, an importer's release couldn't prove what `described` requires.
+  var takeovers = List<Takeover>()
+  for done, heir in heirs {
+    invariant takeovers.size == done and every at in 0..done { takeovers[at].worker == heirs[at] }
+
+    gain = gains[heir]
+    extra_blocks = @described(gain.blocks)
+    takeovers.push(Takeover { worker: heir, pair_count: gain.pair_count, extra_blocks })
+  }
+
+  takeovers
 }
 
 fn Plan.has_worker(self, worker: Int) -> Bool { 0 <= worker < @worker_count() }

@@ -27,7 +27,10 @@ pub fn Tile.pair_at(self, index: Int) -> Pair {
   require 0 <= index < @pair_count()
 
   claim @has(result) and @index_of(result) == index
+
+  // `Run.pairs` calls this, so an importer's proofs need to know that it returns.
   claim never panics
+  claim terminates
 
   row = if @is_triangle() { triangle_row(index) } else { index / @firsts.size() }
   Pair { first: @firsts.start + (index - @pairs_before(row)), second: @seconds.start + row }
