@@ -58,6 +58,14 @@ pub type Plan {
 
 pub fn Plan.new(item_count: Int, worker_count: Int) -> Plan fails Problem uses nothing {
   claim succeeds == (0 <= item_count < 1 << 32 and 1 <= worker_count < 1 << 32)
+  claim if fails problem {
+    match problem {
+      :bad_item_count(count) => count == item_count and not 0 <= count < 1 << 32
+      :bad_worker_count(count) => count == worker_count and not 1 <= count < 1 << 32
+      else => false
+    }
+  }
+
   claim if succeeds {
     result.item_count() == item_count and result.worker_count() == worker_count
   }
@@ -93,7 +101,7 @@ pub fn Plan.offsets(self) -> List<Int> {
 pub fn Plan.blocks(self, worker: Int) -> List<Block> fails Problem {
   claim never panics
   claim terminates
-  claim succeeds == @has_worker(worker)
+  claim if 0 <= worker < @worker_count() { succeeds } else { fails :no_such_worker(worker) }
   claim if succeeds { @is_block_list(result) }
   claim if succeeds {
     every item in 0..@item_count() { result.any(block => block.has(item)) == @holds(worker, item) }
@@ -134,7 +142,7 @@ pub fn Plan.blocks(self, worker: Int) -> List<Block> fails Problem {
 pub fn Plan.block_of(self, item: Int) -> Block fails Problem {
   claim never panics
   claim terminates
-  claim succeeds == (0 <= item < @item_count())
+  claim if 0 <= item < @item_count() { succeeds } else { fails :no_such_item(item) }
   claim if succeeds { @is_block(result) and result.has(item) }
 
   @block(@ledger.layout.blocks.block_of(@checked_item(item)))
@@ -144,7 +152,7 @@ pub fn Plan.block_of(self, item: Int) -> Block fails Problem {
 pub fn Plan.pair_count(self, worker: Int) -> Int fails Problem {
   claim never panics
   claim terminates
-  claim succeeds == @has_worker(worker)
+  claim if 0 <= worker < @worker_count() { succeeds } else { fails :no_such_worker(worker) }
   claim if succeeds { result == @pairs(worker).size }
 
   proof walks_fit_in_an_int(@ledger)
@@ -155,7 +163,14 @@ pub fn Plan.pair_count(self, worker: Int) -> Int fails Problem {
 pub fn Plan.walk(self, worker: Int, from: Int = 0) -> Walk fails Problem {
   claim never panics
   claim terminates
-  claim succeeds == (@has_worker(worker) and 0 <= from <= @pairs(worker).size)
+  claim if not 0 <= worker < @worker_count() {
+    fails :no_such_worker(worker)
+  } else if not 0 <= from <= @pairs(worker).size {
+    fails :bad_position(from)
+  } else {
+    succeeds
+  }
+
   claim if succeeds {
     result.position == from and result.remaining() == @pairs(worker)[from..]
   }
@@ -171,6 +186,14 @@ pub fn Plan.owner(self, a: Int, b: Int) -> Int fails Problem {
   claim never panics
   claim terminates
   claim succeeds == (a != b and 0 <= a < @item_count() and 0 <= b < @item_count())
+  claim if fails problem {
+    match problem {
+      :no_such_item(item) => (item == a or item == b) and not 0 <= item < @item_count()
+      :same_item(item) => item == a and item == b
+      else => false
+    }
+  }
+
   claim if succeeds {
     @is_only_owner(result, Pair { first: min(a, b), second: max(a, b) })
   }
@@ -186,7 +209,7 @@ pub fn Plan.owner(self, a: Int, b: Int) -> Int fails Problem {
 pub fn Plan.has_dropped_out(self, worker: Int) -> Bool fails Problem {
   claim never panics
   claim terminates
-  claim succeeds == @has_worker(worker)
+  claim if 0 <= worker < @worker_count() { succeeds } else { fails :no_such_worker(worker) }
   claim if succeeds { result == @dropouts.any(dropout => dropout.worker == worker) }
 
   @ledger.shares[@checked_worker(worker)].has_dropped_out
@@ -203,6 +226,16 @@ pub fn Plan.drop_out(edit self, worker: Int, finished: Int = 0) -> List<Takeover
   claim terminates
   claim succeeds == (old self).can_drop_out(worker, finished)
   claim if fails { identical(self, old self) }
+  claim if fails problem {
+    match problem {
+      :no_such_worker(named) => named == worker and not 0 <= worker < @worker_count()
+      :already_dropped_out(named) => named == worker and @dropouts.any(gone => gone.worker == named)
+      :bad_position(named) => named == finished and not 0 <= finished <= @pairs(worker).size
+      :no_survivor => @dropouts.size == @worker_count() - 1 and finished < @pairs(worker).size
+      else => false
+    }
+  }
+
   claim @item_count() == (old self).item_count() and @worker_count() == (old self).worker_count()
   claim every offset: Int { @has_offset(offset) == (old self).has_offset(offset) }
   claim if succeeds { @dropouts == old @dropouts + [Dropout { worker, finished }] }
