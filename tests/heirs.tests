@@ -1,0 +1,68 @@
+// Checks what README.md says of the choice of heirs, using only the calls that a user has. The
+// claims would let any survivor inherit anything.
+
+import allpairs { Pair, Plan }
+
+import ./rules { holds }
+
+fn holds_both(plan: Plan, worker: Int, pair: Pair) -> Bool {
+  blocks = plan.blocks(worker)
+  holds(blocks, pair.first) and holds(blocks, pair.second)
+}
+
+fn expect_good_heirs(edit plan: Plan, lost: Int, finished: Int) {
+  first = Plan.new(plan.item_count(), plan.worker_count())
+  before = copy plan
+  takeovers = plan.drop_out(lost, finished)
+
+  var inherited = Map<Int, Int>()
+  for worker in 0..plan.worker_count() {
+    if plan.has_dropped_out(worker) { continue }
+    inherited[worker] = plan.pair_count(worker) - first.pair_count(worker)
+  }
+
+  fair_share = inherited.values().sum().ceil_div(inherited.size)
+  below_share = inherited.keys().filter(worker => inherited[worker] < fair_share)
+  for takeover in takeovers {
+    gained = plan.walk(takeover.worker, from: before.pair_count(takeover.worker)).list()
+
+    // An heir was still below its share when it got its last pair of blocks.
+    var sizes = Map<(Int, Int), Int>()
+    for pair in gained {
+      sizes.increment((plan.block_of(pair.first).index, plan.block_of(pair.second).index))
+    }
+
+    expect sizes.any((_, size) => inherited[takeover.worker] - size < fair_share)
+
+    // It only fetches a block for a pair that nobody with room could have taken without one.
+    for block in takeover.extra_blocks {
+      expect gained.any(pair => {
+        (block.has(pair.first) or block.has(pair.second))
+          and not below_share.any(worker => holds_both(before, worker, pair))
+      })
+    }
+  }
+}
+
+type ItemCount = Int where 0 <= it <= 60
+type WorkerCount = Int where 1 <= it <= 24
+type Percent = Int where 0 <= it <= 100
+data Loss { pick: u8, progress: Percent }
+
+test "heirs are below their share, and have the blocks if they can" (
+  items: ItemCount,
+  workers: WorkerCount,
+  losses: List<Loss>,
+) {
+  var plan = Plan.new(items, workers), survivors = List.filled_by(workers, worker => worker)
+  for loss in losses.first_items(workers - 1) {
+    lost = survivors.remove(Int(loss.pick) % survivors.size)
+    expect_good_heirs(edit plan, lost, plan.pair_count(lost) * loss.progress / 100)
+  }
+}
+
+test "the same holds for each kind of cover, down to the last worker" {
+  workers = each(20, 31, 70)
+  var plan = Plan.new(2 * workers + 5, workers)
+  for step in 1..workers { expect_good_heirs(edit plan, step * 11 % workers, step % 3) }
+}
