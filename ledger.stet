@@ -115,6 +115,8 @@ pub fn Ledger.retire(
     invariant @is_reported_by(gains, before, worker)
     invariant every _, gain in gains { gain.pair_count <= pairs_in(unfinished[..at]).size }
     invariant @only_moved_from(before, worker)
+
+    // No run comes back to the lost worker.
     invariant @work(worker) == old finished and @shares[worker].has_dropped_out
 
     // The runs that are still waiting count as the lost worker's, so no pair is ever unaccounted

@@ -78,6 +78,7 @@ proof fn some_ruler_is_short(size: Count) {
 
   // With the marks that are left over as its long gaps, that ruler reaches half the circle.
   prove size / 2 <= 4 * r * r + 8 * r + 3 + (most - 4 * r - 3) * (4 * r + 3) by {
+    // This is what rounding r down leaves over.
     cases (most - 1) % 6
   }
 }
