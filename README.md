@@ -1,5 +1,5 @@
 # allpairs
-Shares the comparison of every item with every other among workers, so that each worker needs only a fraction of the data. With 100 workers, each holds 12% of the items, and with 1,000, under 4%. The package only deals in numbers: you store the items, compare them and run the workers.
+Shares the comparison of every item with every other among workers, so that each worker needs only a fraction of the data. Given many more items than workers, each of 100 workers holds 12% of the items, and each of 1,000 holds under 4%. The package only deals in numbers: you store the items, compare them and run the workers.
 
 Add it with `stet add DIR you/allpairs`, where DIR is this folder. Then:
 
@@ -31,7 +31,7 @@ demo/main.stet is a whole job, which loses a worker partway through.
 
 | Call | What it gives |
 |-|-|
-| `Plan.new(item_count, worker_count)` | A plan. Either count can be up to 2^32 - 1, and there has to be a worker. |
+| `Plan.new(item_count, worker_count)` | A plan. Either count can be up to 2^32 - 1, and there has to be a worker. It takes about 90 bytes a worker, and the program stops if that isn't there, so limit a worker count that comes from outside. |
 | `blocks(worker)` | The blocks that it has to hold. Each is the items from `start` up to, but not including, `end`. |
 | `walk(worker, from)` | Its pairs, from a position that's 0 by default. Use it in a `for`, or call `next`. In each pair, `first < second`. |
 | `pair_count(worker)` | The length of its whole walk. |
@@ -53,15 +53,19 @@ There's a block for each worker, and the blocks are set in a circle. A *differen
 | Any other count up to 64 | Found by a full search | The fewest that any cover has |
 | Any other | Wichmann's ruler | About √(1.5 × workers), some 22% above the lower bound |
 
-Loads are within half a percent of each other with 1,000 items to a block, and get less even with only a few. A lost worker's pairs go to the survivors a pair of blocks at a time. Each goes to one that has inherited less than its share, and if possible to one that has the blocks already.
+At the start, loads are within half a percent of each other with 1,000 items to a block, and about 15% with 10. With one or two, the busiest worker can have 1.8 times the mean. With fewer items than workers it's worse, so use fewer workers.
 
-A walk takes about 2 ns a pair, and `owner` well under a microsecond. Time and memory depend on the worker count, and not on the item count:
+A lost worker's pairs go to the survivors a pair of blocks at a time. Each goes to one that has inherited less than its share, and if possible to one that has the blocks already. So a survivor can be a pair of blocks above its share, which matters with few workers: after one of 4 is lost, the busiest has half as many pairs again as the least busy.
 
-| Workers | `Plan.new` | `pair_count` | `drop_out` |
+A walk takes about 2 ns a pair, and `owner` well under a microsecond. Time and memory depend on the workers and the dropouts, and not on the item count:
+
+| Workers | `Plan.new` | `pair_count` | The first `drop_out` |
 |-:|-:|-:|-:|
 | 1,000 | 0.03 ms | 0.01 ms | 0.4 ms |
 | 100,000 | 2 ms | 1 ms | 0.2 s |
 | 1,000,000 | 30 ms | 20 ms | 20 s |
+
+Those are for rulers. A searched cover takes up to 15 ms, and a perfect one can take 20 times as long as a ruler. Each dropout adds about 110 bytes for every worker in the plan, and makes the next one slower. Losing 100 of 1,000 workers takes 60 ms in all, but losing 1,000 of 10,000 takes 35 s and 1 GB, on each machine that has the plan.
 
 ## What's proved
 These hold for any counts, once `Plan.new` has returned, and after any dropouts.
@@ -83,15 +87,15 @@ These hold for any counts, once `Plan.new` has returned, and after any dropouts.
 - `dropouts` lists the accepted dropouts in order, and `has_dropped_out` agrees with it. A refused one changes nothing.
 
 **Calls**
-- A call is refused only for a number that's out of range, an item paired with itself, a worker that has already dropped out, or a last worker that hasn't finished. Those are always refused.
-- Every call in the table apart from `Plan.new`, and a walk's `next`, comes to an end with no panic or overflow. So `drop_out` always finds heirs.
+- A call is refused only for a number that's out of range, an item paired with itself, a worker that has already dropped out, or a last worker that hasn't finished. Those are always refused, with a `Problem` that names a true reason and the number at fault.
+- Apart from `Plan.new`, every call in the table comes to an end with no panic or overflow, and so does a walk's `next`. So `drop_out` always finds heirs.
 
-The proofs take Stet's standard library as given, and say nothing about time or running out of memory.
+The proofs take Stet's standard library as given, and say nothing about time or running out of memory. Your own release proves again the ones that your calls rely on, which takes about half a minute the first time. test/promises.stet shows how to build on them.
 
 **Checked by `Plan.new` on every call,** with a panic if a bug broke it: that the offsets cover every distance.
 
 **Only tested:**
 - That `Plan.new` returns. It's tried for every worker count up to 10,000, every perfect cover up to 250,000, and a million.
-- That the searched and the perfect covers are the smallest possible, that loads are even, and that heirs fetch few blocks.
-- Which `Problem` a refused call fails with.
+- That the searched and the perfect covers are the smallest possible, that loads are even, and that heirs are chosen as described above.
+- That a program which imports the package can be released. It's tried for the example above, and the proofs are tried for each method alone.
 - That the same calls give the same plan, from one version to the next. The covers of the counts above are pinned, and so are the heirs of some dropouts for each count from 4 to 200. The compiler checks that `Plan.new` and `drop_out` read no clock, random source or other port.

@@ -1,6 +1,6 @@
 // Cuts the items into consecutive blocks, whose sizes differ by at most one.
 
-// With more items than this, the number of pairs wouldn't fit in an Int.
+// Up to this many items, the number of pairs fits in an Int.
 pub const max_count = 0xffff_ffff
 
 // A number of items or of blocks, or a position among them.
@@ -22,7 +22,7 @@ pub fn Blocks.span(self, block: Count) -> Span {
   Span { start: @start_of(block), end: @start_of(block + 1) }
 }
 
-// The larger blocks are spread around the circle, so that no worker gets only large ones.
+// The larger blocks are spread around the circle, so that they fall to many different workers.
 fn Blocks.start_of(self, block: Count) -> Count {
   require block <= @block_count
 
