@@ -95,7 +95,7 @@ The proofs take Stet's standard library as given, and say nothing about time or 
 **Checked by `Plan.new` on every call,** with a panic if a bug broke it: that the offsets cover every distance.
 
 **Only tested:**
-- That `Plan.new` returns. It's tried for every worker count up to 10,000, every perfect cover up to 250,000, and a million.
+- That `Plan.new` returns. It's tried for every worker count up to 10,000, every count of the form q² + q + 1 up to a million, and a million itself.
 - That the searched and the perfect covers are the smallest possible, that loads are even, and that heirs are chosen as described above.
 - That a program which imports the package can be released. It's tried for the example above, and the proofs are tried for each method alone.
 - That the same calls give the same plan, from one version to the next. The covers of the counts above are pinned, and so are the heirs of some dropouts for each count from 4 to 200. The compiler checks that `Plan.new` and `drop_out` read no clock, random source or other port.

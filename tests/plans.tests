@@ -35,6 +35,15 @@ test "a worker starts with the rotated pattern, and nothing else" {
   }
 }
 
+fn offset_count(worker_count: Int) -> Int { Plan.new(worker_count, worker_count).offsets().size }
+
+// These have perfect covers, whose orders are 2^9, 3^6 and the prime 997.
+test offset_count {
+  262_657 => 513
+  532_171 => 730
+  995_007 => 998
+}
+
 test "blocks with no items aren't listed" {
   plan = Plan.new(3, 20)
   for worker in 0..20 {
