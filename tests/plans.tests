@@ -1,4 +1,5 @@
 import allpairs { Block, Plan }
+import tasks
 
 import ./rules { expect_sound }
 
@@ -88,4 +89,11 @@ test "numbers that are out of range are refused" {
   expect plan.owner(0, 6) fails :no_such_item(6)
   expect plan.owner(-1, 2) fails :no_such_item(-1)
   expect plan.owner(2, 2) fails :same_item(2)
+}
+
+test "a huge worker count is refused, without using up time or memory" {
+  tasks.isolated(tasks.Limits { cpu: :total(1s), memory: 1 << 20 }, () => {
+    expect Plan.new(100, 20_000_000) fails :bad_worker_count(20_000_000)
+    expect Plan.new(100, 4_294_967_295) fails :bad_worker_count(4_294_967_295)
+  })
 }
