@@ -7,6 +7,8 @@ pub module
 
 part proofs/allpairs
 
+import cost
+
 import ./blocks { max_count }
 import ./dropout
 import ./layout { Layout }
@@ -57,15 +59,18 @@ pub type Plan {
   }
 
 pub fn Plan.new(item_count: Int, worker_count: Int) -> Plan fails Problem uses nothing {
-  claim succeeds == (0 <= item_count < 1 << 32 and 1 <= worker_count < 1 << 32)
+  claim succeeds == (0 <= item_count < 1 << 32 and 1 <= worker_count <= 1_000_000)
   claim if fails problem {
     match problem {
       :bad_item_count(count) => count == item_count and not 0 <= count < 1 << 32
-      :bad_worker_count(count) => count == worker_count and not 1 <= count < 1 << 32
+      :bad_worker_count(count) => {
+        count == worker_count and not 1 <= count <= 1_000_000 and 0 <= item_count < 1 << 32
+      }
       else => false
     }
   }
 
+  claim if fails { cost.steps() <= 0 and cost.memory() <= 0 }
   claim if succeeds {
     result.item_count() == item_count and result.worker_count() == worker_count
   }

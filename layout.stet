@@ -12,6 +12,9 @@ import ./covers/cover { Cover, ahead, behind, most_offsets }
 import ./run { Run }
 import ./tile { Pair, Tile }
 
+// A plan takes about 90 bytes a worker, and running out of memory would stop the caller's program.
+pub const max_worker_count = 1_000_000
+
 pub type Layout { pub readonly blocks: Blocks, pub readonly cover: Cover }
   claim @blocks.block_count == @cover.size and @cover.offsets.size <= most_offsets(@cover.size)
 
@@ -20,6 +23,7 @@ pub data Slot { worker: Count, distance: Count }
 
 pub fn Layout.new(item_count: Count, worker_count: Count) -> Layout {
   require worker_count >= 1
+  proved require worker_count <= max_worker_count
 
   claim result.item_count() == item_count and result.worker_count() == worker_count
 
