@@ -31,7 +31,7 @@ demo/main.stet is a whole job, which loses a worker partway through.
 
 | Call | What it gives |
 |-|-|
-| `Plan.new(item_count, worker_count)` | A plan. Either count can be up to 2^32 - 1, and there has to be a worker. It takes about 90 bytes a worker, and the program stops if that isn't there, so limit a worker count that comes from outside. |
+| `Plan.new(item_count, worker_count)` | A plan, for 0 to 2^32 - 1 items and 1 to 1,000,000 workers. It takes about 90 bytes a worker. Any other counts are refused at once, and if both are bad, the item count is the one that's named. |
 | `blocks(worker)` | The blocks that it has to hold. Each is the items from `start` up to, but not including, `end`. |
 | `walk(worker, from)` | Its pairs, from a position that's 0 by default. Use it in a `for`, or call `next`. In each pair, `first < second`. |
 | `pair_count(worker)` | The length of its whole walk. |

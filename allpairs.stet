@@ -11,7 +11,7 @@ import cost
 
 import ./blocks { max_count }
 import ./dropout
-import ./layout { Layout }
+import ./layout { Layout, max_worker_count }
 import ./ledger {
   Gain, Ledger, only_heirs_change, others_keep_their_work, someone_else_survives,
   walk_has_just_the_owned_pairs, walk_reads_every_extra_block, walk_reads_only_held_blocks,
@@ -83,7 +83,7 @@ pub fn Plan.new(item_count: Int, worker_count: Int) -> Plan fails Problem uses n
   }
 
   if not 0 <= item_count <= max_count { fail Problem.bad_item_count(item_count) }
-  if not 1 <= worker_count <= max_count { fail Problem.bad_worker_count(worker_count) }
+  if not 1 <= worker_count <= max_worker_count { fail Problem.bad_worker_count(worker_count) }
   Plan { ledger: Ledger.new(Layout.new(item_count, worker_count)) }
 }
 

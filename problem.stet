@@ -1,6 +1,7 @@
 // Why a call was refused. A call that's refused changes nothing.
 
 import ./blocks { max_count }
+import ./layout { max_worker_count }
 
 pub type Problem =
   | bad_item_count(Int)
@@ -16,7 +17,9 @@ Problem is Shown {
   fn text(self) -> Text {
     match self {
       :bad_item_count(count) => "the item count has to be from 0 to {max_count}, but is {count}"
-      :bad_worker_count(count) => "the worker count has to be from 1 to {max_count}, but is {count}"
+      :bad_worker_count(count) => {
+        "the worker count has to be from 1 to {max_worker_count}, but is {count}"
+      }
       :no_such_item(item) => "the plan has no item {item}"
       :no_such_worker(worker) => "the plan has no worker {worker}"
       :same_item(item) => "item {item} isn't compared with itself"

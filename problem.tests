@@ -2,7 +2,7 @@ fn message(problem: Problem) -> Text { "{problem}" }
 
 test message {
   :bad_item_count(-1)     => "the item count has to be from 0 to 4294967295, but is -1"
-  :bad_worker_count(0)    => "the worker count has to be from 1 to 4294967295, but is 0"
+  :bad_worker_count(0)    => "the worker count has to be from 1 to 1000000, but is 0"
   :no_such_item(6)        => "the plan has no item 6"
   :no_such_worker(3)      => "the plan has no worker 3"
   :same_item(2)           => "item 2 isn't compared with itself"

@@ -97,3 +97,36 @@ test "a huge worker count is refused, without using up time or memory" {
     expect Plan.new(100, 4_294_967_295) fails :bad_worker_count(4_294_967_295)
   })
 }
+
+fn refusal(item_count: Int, worker_count: Int) -> Text {
+  _ = Plan.new(item_count, worker_count) catch problem { return "{problem}" }
+  "not refused"
+}
+
+test refusal {
+  5, 0               => "the worker count has to be from 1 to 1000000, but is 0"
+  5, 1_000_001       => "the worker count has to be from 1 to 1000000, but is 1000001"
+  1 << 32, 1_000_001 => "the item count has to be from 0 to 4294967295, but is 4294967296"
+}
+
+test "the largest counts work together" {
+  plan = Plan.new(4_294_967_295, 1_000_000)
+  expect plan.blocks(999_999).size == 1225
+  expect plan.blocks(1_000_000) fails :no_such_worker(1_000_000)
+}
+
+fn pair_counts(plan: Plan) -> List<Int> {
+  List.filled_by(plan.worker_count(), at => at).map(worker => plan.pair_count(worker))
+}
+
+test "the limit on workers doesn't apply to items" {
+  plan = Plan.new(20_000_000, 100)
+  expect plan.offsets().size == 12
+  expect pair_counts(plan).sum() == 199_999_990_000_000
+}
+
+test "with more workers than items, some are idle" {
+  counts = pair_counts(Plan.new(14, 100))
+  expect counts.sum() == 91
+  expect counts.count(count => count == 0) == 77
+}
