@@ -21,12 +21,17 @@ pub fn Cover.of(size: Count, marks: [Count]) -> Cover? {
   require size >= 1, every mark in marks { mark < size }
 
   claim if result is some(cover) { cover.size == size and cover.offsets.size <= marks.size }
+  claim if every distance in 0..=size / 2 { measures(marks, distance, size) } { result is not none }
 
   var found: List<Count?> = List.filled(size / 2 + 1, none)
-  for from in marks {
+  for done, from in marks {
     invariant are_measured(found, marks, size)
+    invariant every earlier in marks[..done] { has_distances(found, earlier, marks, size) }
 
-    for to in marks {
+    for at, to in marks {
+      invariant every earlier in marks[..done] { has_distances(found, earlier, marks, size) }
+      invariant has_distances(found, from, marks[..at], size)
+
       distance = behind(to, from, size)
       if distance < found.size and found[distance] is none { found[distance] = from }
     }
@@ -66,6 +71,24 @@ spec fn are_measured(found: [Count?], marks: [Count], size: Count) -> Bool {
   found.size <= size and every distance, each in found {
     if each is some(anchor) {
       anchor < size and marks.has(anchor) and marks.has(ahead(anchor, distance, size))
+    }
+  }
+}
+
+// Whether some mark has another that far ahead of it.
+pub spec fn measures(marks: [Count], distance: Int, size: Count) -> Bool {
+  any from in marks {
+    any to in marks {
+      from < size and to < size and behind(to, from, size) == distance
+    }
+  }
+}
+
+// Whether an anchor has been found for the distance from one mark to each of some others.
+spec fn has_distances(found: [Count?], from: Count, others: [Count], size: Count) -> Bool {
+  every to in others {
+    if from < size and to < size and behind(to, from, size) < found.size {
+      found[behind(to, from, size)] is not none
     }
   }
 }

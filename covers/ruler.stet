@@ -3,8 +3,10 @@
 // A ruler that measures every length up to half the circle is a cover, because no two positions
 // are further apart than that. See B. Wichmann, "A note on restricted difference bases" (1963).
 
+part proofs/ruler
+
 import ../blocks { Count }
-import ./cover { most_offsets }
+import ./cover { behind, measures, most_offsets }
 
 // The ruler W(r, s), in the paper's letters: r shapes its two ends, and s counts the long gaps
 // between them.
@@ -15,12 +17,37 @@ pub fn marks(size: Count) -> List<Count> {
 
   claim every mark in result { mark < size }
   claim result.size <= most_offsets(size)
+  claim every distance in 0..=size / 2 { measures(result, distance, size) }
 
   ruler = with_fewest_marks(size / 2)
   proof some_ruler_is_short(size)
+  marks = ruler.around(size)
+  prove every distance in 0..=size / 2 { measures(marks, distance, size) } by {
+    ruler_measures(ruler, marks, distance, size)
+  }
+
+  marks
+}
+
+// Where the marks fall when the ruler is wrapped around a circle.
+fn Ruler.around(self, size: Count) -> List<Count> {
+  proved require @is_small(), size >= 1
+
+  claim result.size == @mark_count() and every mark in result { mark < size }
+  claim @is_laid(result, size, 6)
+
   var marks: List<Count> = [0], position = 0
-  for (gap, times) in ruler.gaps() {
-    for _ in 0..times {
+  for stretch, (gap, times) in @gaps() {
+    invariant marks.size == 1 + @gaps()[..stretch].sum(each => each.1)
+    invariant position == @start(stretch).floor_mod(size) and marks.has(position)
+    invariant @is_laid(marks, size, stretch)
+
+    for done in 0..times {
+      invariant position == @at(stretch, done).floor_mod(size)
+      invariant @is_laid(marks, size, stretch)
+      invariant every step in 0..=done { marks.has(@at(stretch, step).floor_mod(size)) }
+
+      proof wraps_around(@at(stretch, done), gap, size)
       position = (position + gap).floor_mod(size)
       marks.push(position)
     }
@@ -30,7 +57,7 @@ pub fn marks(size: Count) -> List<Count> {
 }
 
 fn with_fewest_marks(length: Count) -> Ruler {
-  claim result.r >= 0 and result.s >= 0
+  claim result.is_small() and result.start(6) >= length
   claim every r in 0..=length.isqrt() { result.mark_count() <= marks_to_reach(length, r) }
 
   var best = reaching(length, 0)
@@ -49,6 +76,7 @@ fn reaching(length: Count, r: Int) -> Ruler {
   require r >= 0
 
   claim result.r == r and result.s >= 0 and result.mark_count() == marks_to_reach(length, r)
+  claim result.s <= length and result.start(6) >= length
 
   ends = 4 * r * r + 8 * r + 3
   Ruler { r, s: max(length - ends, 0).ceil_div(4 * r + 3) }
