@@ -14,6 +14,7 @@ None.
 8. A dropout that's allowed always finds heirs, and never panics.
 9. A program that imports the package can be proved and released, whichever calls it makes.
 10. A plan is made exactly when there are 0 to 2^32 - 1 items and 1 to 1,000,000 workers. Any other counts get a `Problem` that the caller can catch, without first using up time or memory.
+11. `Plan.new` returns for every allowed count, and one that has a perfect cover gets that cover.
 
 ## Other rules
 - The item count stops at 2^32 - 1, so that the number of pairs fits in an Int. The worker count stops at 1,000,000, so that a new plan takes at most about 90 MB.

@@ -36,6 +36,7 @@ pub data Gain { pair_count: Int = 0, blocks: List<Count> = [] }
 data Handover { run: Run, heir: Count }
 
 pub fn Ledger.new(take layout: Layout) -> Ledger {
+  claim terminates
   claim result.is_sound() and identical(result.layout, old layout)
   claim every share in result.shares { not share.has_dropped_out and share.extra_blocks.is_empty() }
 

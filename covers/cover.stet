@@ -20,6 +20,7 @@ pub type Cover {
 pub fn Cover.of(size: Count, marks: [Count]) -> Cover? {
   require size >= 1, every mark in marks { mark < size }
 
+  claim terminates
   claim if result is some(cover) { cover.size == size and cover.offsets.size <= marks.size }
   claim if every distance in 0..=size / 2 { measures(marks, distance, size) } { result is not none }
 

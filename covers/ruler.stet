@@ -15,6 +15,7 @@ data Ruler { r: Int, s: Int }
 pub fn marks(size: Count) -> List<Count> {
   require size >= 1
 
+  claim terminates
   claim every mark in result { mark < size }
   claim result.size <= most_offsets(size)
   claim every distance in 0..=size / 2 { measures(result, distance, size) }

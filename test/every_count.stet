@@ -1,5 +1,6 @@
-// Makes a plan for many more worker counts than the tests can, since nothing proves that `Plan.new`
-// finds a cover. It also pins those covers, for the reason that tests/stability.tests gives.
+// Makes a plan for many more worker counts than the tests can, including the small ones for which
+// nothing proves that `Plan.new` finds a cover. It also pins those covers, for the reason that
+// tests/stability.tests gives.
 
 import allpairs { Plan }
 
