@@ -29,10 +29,7 @@ pub fn Cover.of(size: Count, marks: [Count]) -> Cover? {
     invariant are_measured(found, marks, size)
     invariant every earlier in marks[..done] { has_distances(found, earlier, marks, size) }
 
-    for at, to in marks {
-      invariant every earlier in marks[..done] { has_distances(found, earlier, marks, size) }
-      invariant has_distances(found, from, marks[..at], size)
-
+    for to in marks {
       distance = behind(to, from, size)
       if distance < found.size and found[distance] is none { found[distance] = from }
     }
