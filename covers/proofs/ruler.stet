@@ -1,4 +1,4 @@
-// Shows that a ruler measures every length up to its own.
+// Shows that a ruler measures every length up to its own, by naming two marks for each.
 
 part of ruler
 
@@ -18,7 +18,7 @@ spec fn Ruler.start(self, stretch: Int) -> Int {
 
 spec fn Ruler.is_small(self) -> Bool { 0 <= @r <= 1 << 16 and 0 <= @s <= 1 << 32 }
 
-// Whether the marks have one that's some gaps into a stretch.
+// Whether the list has every mark of the first few stretches, wrapped around the circle.
 spec fn Ruler.is_laid(self, marks: [Count], size: Count, stretches: Int) -> Bool {
   require @is_small(), size >= 1, stretches <= 6
 
@@ -27,6 +27,7 @@ spec fn Ruler.is_laid(self, marks: [Count], size: Count, stretches: Int) -> Bool
   }
 }
 
+// The position of the mark that's some gaps into a stretch.
 spec fn Ruler.at(self, stretch: Int, step: Int) -> Int {
   require @is_small(), 0 <= stretch < 6
 
@@ -37,6 +38,7 @@ spec data Mark { stretch: Int, step: Int }
 
 spec fn mark(stretch: Int, step: Int) -> Mark { Mark { stretch, step } }
 
+// Whether these are two of the ruler's marks, and that far apart.
 spec fn Ruler.spans(self, ends: (Mark, Mark), length: Int) -> Bool {
   require @is_small()
 
@@ -53,7 +55,8 @@ spec fn odd_mark(times: Int) -> Mark {
   if times == 0 { mark(0, 0) } else { mark(2, times - 1) }
 }
 
-// A long gap is as long as an odd one and an even one together.
+// Two marks that are as far apart as some odd gaps of 2r + 1 and some even ones of 2r + 2. A long
+// gap stands for one of each.
 spec fn Ruler.across(self, odds: Int, evens: Int) -> (Mark, Mark) {
   require @is_small(), 0 <= odds <= @s + @r + 1, 0 <= evens <= @s + @r + 1
   require odds - evens <= @r + 1, evens - odds <= @r + 1
