@@ -99,5 +99,5 @@ The proofs take Stet's standard library as given. Apart from a refusal by `Plan.
 **Only tested:**
 - That `Plan.new` returns for the other worker counts, which search for a cover. All of those are tried: the tests take every count up to 10,000, every allowed one of the form q² + q + 1, and a million.
 - That every count with a perfect cover gets it, that the searched and the perfect covers are the smallest possible, that loads are even, and that heirs are chosen as described above.
-- That a program which imports the package can be released. It's tried for the example above, and the proofs are tried for each method alone.
+- That a program which imports the package can be released. slow/importer.sh tries that for the example above, and tries the proofs for each method alone. `stet test --scripts` doesn't run it, so run it after a change.
 - That the same calls give the same plan, from one version to the next. The covers of the counts above are pinned, and so are the heirs of some dropouts for each count from 4 to 200. The compiler checks that `Plan.new` and `drop_out` read no clock, random source or other port.

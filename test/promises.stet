@@ -1,5 +1,5 @@
-// A caller that relies on what README.md calls proved. importer.sh proves it in a project of its
-// own, where the package's proofs have to hold with less taken for granted.
+// A caller that relies on what README.md calls proved. slow/importer.sh proves it in a project of
+// its own, where the package's proofs have to hold with less taken for granted.
 
 import allpairs { Block, Pair, Plan, Takeover, blocks_are_even, walks_have_only_real_pairs }
 

@@ -3,6 +3,8 @@
 #
 # A user's release proves the package's claims again, and takes less for granted than the package's
 # own `stet prove` does. So only a separate project shows that users can ship it.
+#
+# Run it from the package's folder. It takes about two minutes with an empty cache.
 set -eu
 
 package=$PWD
