@@ -87,17 +87,18 @@ What's said of a plan holds for every plan that `Plan.new` returns, and after an
 - `dropouts` lists the accepted dropouts in order, and `has_dropped_out` agrees with it. A refused one changes nothing.
 
 **Calls**
-- `Plan.new` refuses exactly the counts that are outside 0 to 2^32 - 1 items and 1 to 1,000,000 workers, before it runs any loop or allocates any memory.
+- `Plan.new` refuses exactly the counts that are outside 0 to 2^32 - 1 items and 1 to 1,000,000 workers, before it starts on a plan.
 - `Plan.new` never panics or overflows for a worker count above 64 that isn't of the form q² + q + 1. It starts no search for those, and its loops over the ruler, the cover and the workers all end.
 - A call is refused only for a number that's out of range, an item paired with itself, a worker that has already dropped out, or a last worker that hasn't finished. Those are always refused, with a `Problem` that names a true reason and the number at fault.
 - Apart from `Plan.new`, every call in the table comes to an end with no panic or overflow, and so does a walk's `next`. So `drop_out` always finds heirs.
 
-The proofs take Stet's standard library as given. Apart from a refusal by `Plan.new`, they say nothing about time or running out of memory. Your own release proves again the ones that your calls rely on, which takes about half a minute the first time. test/promises.stet shows how to build on them.
+The proofs take Stet's standard library as given, and say nothing about time or running out of memory. Your own release proves again the ones that your calls rely on, which takes about half a minute the first time. test/promises.stet shows how to build on them.
 
 **Checked by `Plan.new` on every call,** with a panic if a bug broke it: that the offsets cover every distance.
 
 **Only tested:**
 - That `Plan.new` returns for the other worker counts, which search for a cover. All of those are tried: the tests take every count up to 10,000, every allowed one of the form q² + q + 1, and a million.
+- That refusing a count takes next to no time or memory.
 - That every count with a perfect cover gets it, that the searched and the perfect covers are the smallest possible, that loads are even, and that heirs are chosen as described above.
 - That a program which imports the package can be released. slow/importer.sh tries that for the example above, and tries the proofs for each method alone. `stet test --scripts` doesn't run it, so run it after a change.
 - That the same calls give the same plan, from one version to the next. The covers of the counts above are pinned, and so are the heirs of some dropouts for each count from 4 to 200. The compiler checks that `Plan.new` and `drop_out` read no clock, random source or other port.

@@ -7,8 +7,6 @@ pub module
 
 part proofs/allpairs
 
-import cost
-
 import ./blocks { max_count }
 import ./dropout
 import ./layout { Layout, max_worker_count }
@@ -70,7 +68,7 @@ pub fn Plan.new(item_count: Int, worker_count: Int) -> Plan fails Problem uses n
     }
   }
 
-  claim if fails { cost.steps() <= 0 and cost.memory() <= 0 }
+  claim if fails { Layout.new never called }
   claim if succeeds {
     result.item_count() == item_count and result.worker_count() == worker_count
   }

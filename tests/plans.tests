@@ -91,10 +91,11 @@ test "numbers that are out of range are refused" {
   expect plan.owner(2, 2) fails :same_item(2)
 }
 
-test "a huge worker count is refused, without using up time or memory" {
+test "a huge count is refused, without using up time or memory" {
   tasks.isolated(tasks.Limits { cpu: :total(1s), memory: 1 << 20 }, () => {
     expect Plan.new(100, 20_000_000) fails :bad_worker_count(20_000_000)
     expect Plan.new(100, 4_294_967_295) fails :bad_worker_count(4_294_967_295)
+    expect Plan.new(1 << 32, 1_000_000) fails :bad_item_count(4_294_967_296)
   })
 }
 
