@@ -85,8 +85,8 @@ fn loads_without(ledger: Ledger, lost: Count) -> List<Int?> {
 
   proof walks_fit_in_an_int(ledger)
   loads = List.filled_by(ledger.shares.size, other => {
-    share = ledger.shares[other]
-    if other == lost or share.has_dropped_out { none } else { some(total_size(share.runs)) }
+    is_gone = other == lost or ledger.shares[other].has_dropped_out
+    if is_gone { none } else { some(ledger.inherited_pair_count(other)) }
   })
 
   proof loads_are_within_the_walks(ledger, lost, loads)

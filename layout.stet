@@ -64,12 +64,13 @@ pub fn Layout.holds(self, worker: Count, block: Count) -> Bool {
   @cover.offsets.has(behind(block, worker, @worker_count()))
 }
 
-pub fn Layout.runs(self, worker: Count) -> List<Run> {
-  require worker < @worker_count()
+// A worker's first few tiles.
+pub fn Layout.runs(self, worker: Count, count: Count) -> List<Run> {
+  require worker < @worker_count(), count <= @tiles_per_worker()
 
-  claim result == @own_runs(worker)
+  claim result == @own_runs(worker)[..count]
 
-  List.filled_by(@tiles_per_worker(), distance => Run.whole(@tile(worker, distance)))
+  List.filled_by(count, distance => Run.whole(@tile(worker, distance)))
 }
 
 // The run can't be empty. If its pairs are all inside one block, that block is given twice.
@@ -83,6 +84,13 @@ pub fn Layout.blocks_read_by(self, run: Run) -> [Count; 2] {
   }
 
   [@blocks.block_of(run.tile.firsts.start), @blocks.block_of(run.tile.seconds.start)]
+}
+
+// None of the runs can be empty.
+pub fn Layout.blocks_needed_by(self, runs: [Run]) -> Set<Count> {
+  var blocks = Set<Count>()
+  for run in runs { blocks.extend(@blocks_read_by(run)) }
+  blocks
 }
 
 pub fn Layout.tile(self, worker: Count, distance: Count) -> Tile {

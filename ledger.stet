@@ -1,4 +1,4 @@
-// Keeps track of who has which pairs and blocks, as workers drop out.
+// Keeps track of who has which pairs and blocks, as workers drop out and are rebalanced.
 //
 // Only the differences from the layout are stored, since all of the tiles together would take
 // memory in proportion to the square of the worker count.
@@ -7,7 +7,9 @@ part proofs/ledger
 
 import ./blocks { Count }
 import ./layout { Layout, own_runs_have_each_pair_once, tile_is_dealt }
-import ./run { Run, distinct_pairs_are_limited, pairs_in, runs_list_each_pair_once }
+import ./run {
+  Run, distinct_pairs_are_limited, locate, pairs_in, runs_list_each_pair_once, split, total_size,
+}
 import ./tile { Pair, Tile, pairs_among }
 
 pub type Ledger {
@@ -15,17 +17,23 @@ pub type Ledger {
   pub readonly shares: List<Share>,  // One for each worker.
   // What has been handed over from each tile, oldest first.
   handovers: Map<Tile, List<Handover>>,
+  // For a worker that a rebalance has changed, which of its stored runs weren't inherited. Those
+  // past the end of the list were. This is kept out of Share, so that other plans don't pay for it.
+  uninherited: Map<Count, List<Bool>> = Map(),
 }
   claim @shares.size == @layout.worker_count()
   claim every worker, share in @shares {
     every block in share.extra_blocks { block < @shares.size and not @layout.holds(worker, block) }
   }
+  claim every share in @shares { share.tiles_cut <= @layout.tiles_per_worker() }
   claim every share in @shares { share.has_dropped_out or needs_its_blocks(share, @layout) }
 
 pub data Share {
   has_dropped_out: Bool = false,
-  // For a survivor, the runs that it has inherited, which come after its own tiles. For a worker
-  // that has dropped out, the runs that it had finished.
+  // How many of its own tiles, counted from the last, it has lost in whole or in part.
+  tiles_cut: u32 = 0,
+  // For a survivor, the runs that come after its uncut tiles. For a worker that has dropped out,
+  // the runs that it had finished.
   runs: List<Run> = [],
   extra_blocks: Set<Count> = Set(),
 }
@@ -33,7 +41,7 @@ pub data Share {
 // What one survivor gains from one dropout.
 pub data Gain { pair_count: Int = 0, blocks: List<Count> = [] }
 
-data Handover { run: Run, heir: Count }
+pub data Handover { run: Run, heir: Count }
 
 pub fn Ledger.new(take layout: Layout) -> Ledger {
   claim terminates
@@ -53,7 +61,28 @@ pub fn Ledger.runs(self, worker: Count) -> List<Run> {
   claim result == @work(worker)
 
   share = @shares[worker]
-  if share.has_dropped_out { share.runs } else { @layout.runs(worker) + share.runs }
+  if share.has_dropped_out { return share.runs }
+  @layout.runs(worker, @uncut_tiles(worker)) + share.runs
+}
+
+fn Ledger.uncut_tiles(self, worker: Count) -> Count {
+  require worker < @shares.size
+
+  @layout.tiles_per_worker() - @shares[worker].tiles_cut
+}
+
+// How many pairs a survivor got by a dropout, and has had ever since.
+pub fn Ledger.inherited_pair_count(self, worker: Count) -> Int {
+  require worker < @shares.size
+
+  runs = @shares[worker].runs
+  uninherited = @uninherited.get(worker) else return total_size(runs)
+  var count = 0
+  for at, run in runs {
+    if uninherited.get(at) != true { count += run.size() }
+  }
+
+  count
 }
 
 pub fn Ledger.blocks(self, worker: Count) -> List<Count> {
@@ -137,8 +166,38 @@ pub fn Ledger.retire(
   gains
 }
 
+// Leaves a survivor with the first pairs of its walk, and with only the extra blocks that those
+// read. Returns the rest of its runs, which have to be handed out.
+pub fn Ledger.shorten(edit self, worker: Count, length: Int) -> List<Run> {
+  require worker < @shares.size and not @shares[worker].has_dropped_out, length >= 0
+
+  runs = @runs(worker)
+  uncut = @uncut_tiles(worker)
+  (whole, pairs_after) = locate(runs[..uncut], length)
+  (kept, lost) = split(runs[whole..], pairs_after)
+
+  edit uninherited = @uninherited.get_or_insert(worker, [])
+  if whole < uncut { uninherited = List.filled(kept.size, true) }
+  uninherited.truncate(kept.size)
+
+  needed = @layout.blocks_needed_by(kept)
+  edit share = @shares[worker]
+  share.tiles_cut = u32(@layout.tiles_per_worker() - whole)
+  share.runs = kept
+  share.extra_blocks.retain(block => needed.has(block))
+  lost
+}
+
+// Gives out the runs that `shorten` returned.
+pub fn Ledger.hand_out(edit self, handovers: [Handover]) {
+  for handover in handovers {
+    var gain = Gain {}
+    @hand_over(handover.run, handover.heir, edit gain, is_inherited: false)
+  }
+}
+
 // The run goes at the end of the heir's walk, so positions that the heir has saved stay good.
-fn Ledger.hand_over(edit self, run: Run, heir: Count, edit gain: Gain) {
+fn Ledger.hand_over(edit self, run: Run, heir: Count, edit gain: Gain, is_inherited: Bool = true) {
   require heir < @shares.size and not @shares[heir].has_dropped_out
   proved require @layout.is_dealt(run.tile), run.size() > 0
   proved require gain.pair_count + run.size() <= Int.max_value()
@@ -151,7 +210,16 @@ fn Ledger.hand_over(edit self, run: Run, heir: Count, edit gain: Gain) {
 
   prove @layout.has_pair(run.tile.pair_at(run.start))
   spec earlier = @shares[heir]
-  @handovers.get_or_insert(run.tile, []).push(Handover { run, heir })
+  edit handovers = @handovers.get_or_insert(run.tile, [])
+  if not is_inherited {
+    // Rebalances can move a run any number of times, so its earlier moves are forgotten.
+    handovers.retain(each => each.run.start < run.start or run.end < each.run.end)
+    edit uninherited = @uninherited.get_or_insert(heir, [])
+    uninherited.grow_to(@shares[heir].runs.size, false)
+    uninherited.push(true)
+  }
+
+  handovers.push(Handover { run, heir })
   @shares[heir].runs.push(run)
   gain.pair_count += run.size()
   [low, high] = @layout.blocks_read_by(run)
@@ -169,7 +237,8 @@ pub spec fn Ledger.work(self, worker: Count) -> [Run] {
   require worker < @shares.size
 
   share = @shares[worker]
-  if share.has_dropped_out { share.runs } else { @layout.own_runs(worker) + share.runs }
+  if share.has_dropped_out { return share.runs }
+  @layout.own_runs(worker)[..@uncut_tiles(worker)] + share.runs
 }
 
 pub spec fn Ledger.pairs(self, worker: Count) -> [Pair] {
@@ -206,7 +275,7 @@ pub spec fn Ledger.first_walks(self, count: Count) -> [Pair] {
   if count == 0 { [] } else { @first_walks(count - 1) + @pairs(count - 1) }
 }
 
-// Whether each of a survivor's extra blocks has an item of a pair that it has inherited.
+// Whether each of a survivor's extra blocks has an item of a pair in its stored runs.
 spec fn needs_its_blocks(share: Share, layout: Layout) -> Bool {
   opaque
 

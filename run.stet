@@ -57,6 +57,20 @@ pub fn split(runs: [Run], count: Int) -> (List<Run>, List<Run>) {
   (before, after)
 }
 
+// Returns how many of the runs are wholly within their first `count` pairs, and how many of those
+// pairs come after them.
+pub fn locate(runs: [Run], count: Int) -> (Size, Int) {
+  require count >= 0
+
+  var left = count
+  for at, run in runs {
+    if run.size() > left { return (at, left) }
+    left -= run.size()
+  }
+
+  (runs.size, left)
+}
+
 pub spec fn Run.pairs(self) -> [Pair] {
   claim result.size == @size()
 
