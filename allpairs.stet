@@ -15,7 +15,9 @@ import ./ledger {
   walk_has_just_the_owned_pairs, walk_reads_every_extra_block, walk_reads_only_held_blocks,
   walks_fit_in_an_int,
 }
+import ./portions { Load, max_speed }
 import ./problem
+import ./rebalance { Goal }
 import ./run { total_size }
 import ./tile
 import ./walk as walks
@@ -39,16 +41,34 @@ pub data Dropout { worker: Int, finished: Int }
 // the blocks that it has to fetch for them.
 pub data Takeover { worker: Int, pair_count: Int, extra_blocks: List<Block> }
 
+// A survivor's promise not to pass `position` until it has made a new walk from the rebalanced
+// plan. Its speed is from 0 to 2^32 - 1, in any unit that the other reports share.
+pub data Report { worker: Int, position: Int, speed: Int }
+
+// How a rebalance changed a worker. It either gains pairs and may have blocks to fetch, or loses
+// pairs and may have blocks to release.
+pub data Change {
+  worker: Int,
+  pairs_gained: Int = 0,
+  pairs_lost: Int = 0,
+  blocks_to_fetch: List<Block> = [],
+  blocks_to_release: List<Block> = [],
+}
+
+// An accepted call of `drop_out` or `rebalance`. The reports are in order of worker.
+pub type Event = dropout(Dropout) | rebalance(List<Report>)
+
 // Says who holds which items, and who compares which pairs. It depends only on the calls that made
 // it, so each machine can work out its own copy. `uses nothing` keeps clocks and chance out of
 // them.
 pub type Plan {
   ledger: Ledger,
   // To rebuild this plan, make a new one with the same counts and repeat these in order.
+  pub readonly history: List<Event> = [],
   pub readonly dropouts: List<Dropout> = [],
 }
   claim @ledger.is_sound()
-  claim if @dropouts.is_empty() {
+  claim if @history.is_empty() {
     every share in @ledger.shares { share.extra_blocks.is_empty() }
   }
   claim @dropouts.size == @ledger.shares.count(share => share.has_dropped_out)
@@ -73,7 +93,7 @@ pub fn Plan.new(item_count: Int, worker_count: Int) -> Plan fails Problem uses n
     result.item_count() == item_count and result.worker_count() == worker_count
   }
 
-  claim if succeeds { result.dropouts.is_empty() }
+  claim if succeeds { result.dropouts.is_empty() and result.history.is_empty() }
   claim if succeeds {
     every worker in 0..worker_count {
       every item in 0..item_count { result.holds(worker, item) == result.is_dealt(worker, item) }
@@ -118,9 +138,7 @@ pub fn Plan.blocks(self, worker: Int) -> List<Block> fails Problem {
     walk_reads_only_held_blocks(@ledger, worker)
   }
 
-  claim if succeeds and @dropouts.is_empty() {
-    result.size <= (3 * @worker_count() / 2).isqrt() + 2
-  }
+  claim if succeeds and @history.is_empty() { result.size <= (3 * @worker_count() / 2).isqrt() + 2 }
 
   // Beyond its pattern, a survivor holds no block that its walk doesn't read.
   claim if succeeds and not @dropouts.any(dropout => dropout.worker == worker) {
@@ -291,6 +309,7 @@ pub fn Plan.drop_out(edit self, worker: Int, finished: Int = 0) -> List<Takeover
   proof others_keep_their_work(before, @ledger, worker)
   proof only_heirs_change(before, @ledger, worker, gains)
   @dropouts.push(Dropout { worker, finished })
+  @history.push(:dropout(Dropout { worker, finished }))
   takeovers = @report(gains)
   proof report_is_exact(old self, self, worker, gains, takeovers)
   takeovers
@@ -323,6 +342,68 @@ fn Plan.report(self, gains: Map<Count, Gain>) -> List<Takeover> {
   }
 
   takeovers
+}
+
+// Shares the reporting workers' unfinished pairs among them in proportion to their speeds, and
+// returns how each one changed, in order of worker. The order of the reports doesn't matter.
+//
+// A Walk that was made earlier doesn't shrink or grow. So each reporting worker has to make a new
+// one before it passes the position that it reported.
+pub fn Plan.rebalance(edit self, reports: [Report]) -> List<Change> fails Problem uses nothing {
+  ordered = reports.sorted_by(report => report.worker)
+  goals = @goals(ordered)
+  extras = goals.map(goal => copy @ledger.shares[goal.worker].extra_blocks)
+  rebalance.resize(edit @ledger, goals)
+  @history.push(:rebalance(ordered))
+
+  var changes = List<Change>()
+  for at, goal in goals {
+    if goal.after != goal.before { changes.push(@change(goal, extras[at])) }
+  }
+
+  changes
+}
+
+// Checks reports that are in order of worker, and works out how long each walk should be.
+fn Plan.goals(self, reports: [Report]) -> List<Goal> fails Problem {
+  var loads = List<Load>()
+  for at, report in reports {
+    if at > 0 and reports[at - 1].worker == report.worker {
+      fail Problem.repeated_worker(report.worker)
+    }
+
+    loads.push(@checked_load(report))
+  }
+
+  if loads.all(load => load.speed == 0) { fail Problem.no_speed }
+  shares = portions.divide(loads)
+  List.filled_by(reports.size, at => {
+    position = reports[at].position
+    Goal {
+      worker: reports[at].worker,
+      before: position + loads[at].unfinished,
+      after: position + shares[at],
+    }
+  })
+}
+
+fn Plan.checked_load(self, report: Report) -> Load fails Problem {
+  if @has_dropped_out(report.worker) { fail Problem.already_dropped_out(report.worker) }
+  pair_count = @pair_count(report.worker)
+  if not 0 <= report.position <= pair_count { fail Problem.bad_position(report.position) }
+  if not 0 <= report.speed <= max_speed { fail Problem.bad_speed(report.speed) }
+  Load { unfinished: pair_count - report.position, speed: report.speed }
+}
+
+fn Plan.change(self, goal: Goal, old_extras: Set<Count>) -> Change {
+  extras = @ledger.shares[goal.worker].extra_blocks
+  Change {
+    worker: goal.worker,
+    pairs_gained: max(goal.after - goal.before, 0),
+    pairs_lost: max(goal.before - goal.after, 0),
+    blocks_to_fetch: @described(extras.difference(old_extras).keys()),
+    blocks_to_release: @described(old_extras.difference(extras).keys()),
+  }
 }
 
 fn Plan.has_worker(self, worker: Int) -> Bool { 0 <= worker < @worker_count() }

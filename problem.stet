@@ -2,6 +2,7 @@
 
 import ./blocks { max_count }
 import ./layout { max_worker_count }
+import ./portions { max_speed }
 
 pub type Problem =
   | bad_item_count(Int)
@@ -12,6 +13,9 @@ pub type Problem =
   | bad_position(Int)
   | already_dropped_out(Int)
   | no_survivor
+  | repeated_worker(Int)
+  | bad_speed(Int)
+  | no_speed
 
 Problem is Shown {
   fn text(self) -> Text {
@@ -26,6 +30,9 @@ Problem is Shown {
       :bad_position(position) => "position {position} is outside the worker's walk"
       :already_dropped_out(worker) => "worker {worker} has already dropped out"
       :no_survivor => "no worker would be left to take the unfinished pairs"
+      :repeated_worker(worker) => "worker {worker} has more than one report"
+      :bad_speed(speed) => "a speed has to be from 0 to {max_speed}, but is {speed}"
+      :no_speed => "no worker has reported a speed above 0"
     }
   }
 }

@@ -9,4 +9,7 @@ test message {
   :bad_position(99)       => "position 99 is outside the worker's walk"
   :already_dropped_out(1) => "worker 1 has already dropped out"
   :no_survivor            => "no worker would be left to take the unfinished pairs"
+  :repeated_worker(4)     => "worker 4 has more than one report"
+  :bad_speed(-1)          => "a speed has to be from 0 to 4294967295, but is -1"
+  :no_speed               => "no worker has reported a speed above 0"
 }

@@ -1,6 +1,6 @@
 import allpairs { Dropout, Plan }
 
-import ./rules { expect_sound, holds }
+import ./rules { expect_same, expect_sound, holds }
 
 // Drops a worker, and checks everything that the spec says of the change.
 fn expect_clean_dropout(edit plan: Plan, lost: Int, finished: Int) {
@@ -37,14 +37,6 @@ fn expect_clean_dropout(edit plan: Plan, lost: Int, finished: Int) {
   }
 
   expect takeovers.size == heirs.size
-}
-
-fn expect_same(a: Plan, b: Plan) {
-  expect a.dropouts == b.dropouts
-  for worker in 0..a.worker_count() {
-    expect a.walk(worker).list() == b.walk(worker).list() and a.blocks(worker) == b.blocks(worker)
-    expect a.has_dropped_out(worker) == b.has_dropped_out(worker)
-  }
 }
 
 test "any worker can drop out at any point of its walk" {

@@ -1,7 +1,7 @@
 import allpairs { Block, Plan }
 import tasks
 
-import ./rules { expect_sound }
+import ./rules { expect_sound, pair_counts }
 
 test "every small plan is sound, even with more workers than items" {
   worker_count = each(1..=16)
@@ -114,10 +114,6 @@ test "the largest counts work together" {
   plan = Plan.new(4_294_967_295, 1_000_000)
   expect plan.blocks(999_999).size == 1225
   expect plan.blocks(1_000_000) fails :no_such_worker(1_000_000)
-}
-
-fn pair_counts(plan: Plan) -> List<Int> {
-  List.filled_by(plan.worker_count(), at => at).map(worker => plan.pair_count(worker))
 }
 
 test "the limit on workers doesn't apply to items" {

@@ -1,6 +1,6 @@
 // Checks a plan against the spec's words, using only the calls that a user has.
 
-import allpairs { Block, Plan }
+import allpairs { Block, Plan, Report }
 
 pub fn holds(blocks: [Block], item: Int) -> Bool {
   blocks.any(block => block.start <= item < block.end)
@@ -27,4 +27,34 @@ pub fn expect_sound(plan: Plan) {
   }
 
   expect seen.size == item_count * (item_count - 1) / 2
+}
+
+pub fn expect_same(a: Plan, b: Plan) {
+  expect a.dropouts == b.dropouts and a.history == b.history
+  for worker in 0..a.worker_count() {
+    expect a.walk(worker).list() == b.walk(worker).list() and a.blocks(worker) == b.blocks(worker)
+    expect a.has_dropped_out(worker) == b.has_dropped_out(worker)
+  }
+}
+
+// Each report is a worker, a position and a speed.
+pub fn reports(rows: [(Int, Int, Int)]) -> List<Report> {
+  rows.map(((worker, position, speed)) => Report { worker, position, speed })
+}
+
+pub fn pair_counts(plan: Plan) -> List<Int> {
+  List.filled_by(plan.worker_count(), at => at).map(worker => plan.pair_count(worker))
+}
+
+// What another machine would make of the plan's history.
+pub fn repeated(plan: Plan) -> Plan {
+  var rebuilt = Plan.new(plan.item_count(), plan.worker_count())
+  for event in plan.history {
+    match event {
+      :dropout(lost) => { _ = rebuilt.drop_out(lost.worker, lost.finished) }
+      :rebalance(given) => { _ = rebuilt.rebalance(given) }
+    }
+  }
+
+  rebuilt
 }
