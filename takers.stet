@@ -2,7 +2,7 @@
 //
 // The aim is to fetch few blocks, and any choice would give a correct plan. The workers take turns.
 // In its turn, a worker takes the runs whose blocks it holds, and then fetches whichever block lets
-// it take the most pairs, again and again.
+// it take the most runs, again and again.
 
 import ./blocks { Count }
 import ./ledger { Handover, Ledger }
@@ -17,17 +17,17 @@ pub fn choose(ledger: Ledger, take offers: List<Run>, take rooms: List<Int>) -> 
     if room > 0 { takers.push(Taker { worker, blocks: ledger.blocks(worker) }) }
   }
 
+  var level = rooms.max() else 0
   var chooser = Chooser.new(ledger, Pool.new(offers, rooms))
 
   // Nobody fetches a block for a run that somebody else could take without one.
-  for edit taker in takers {
-    chooser.take_turn(edit taker, chooser.pool.rooms[taker.worker])
-  }
+  for edit taker in takers { chooser.take_turn(edit taker, level) }
 
   // If each filled its whole room at once, the last would be left with scraps of every block.
-  while takers.any(taker => chooser.pool.rooms[taker.worker] > 0) {
+  while level > 0 {
+    level /= 2
     for edit taker in takers {
-      chooser.take_turn(edit taker, chooser.pool.rooms[taker.worker] / 2)
+      if chooser.pool.rooms[taker.worker] > level { chooser.take_turn(edit taker, level) }
     }
   }
 
@@ -61,14 +61,16 @@ type Turn {
   worker: Count,
   held: List<Count> = [],
   is_held: List<Bool>,
-  worth: List<Int>,              // How many pairs each block would let the worker take.
+  // For each block, 2 for every run that it would let the worker take whole, and 1 for every other,
+  // up to the worker's room. Counting pairs instead would have everybody cut into the large runs,
+  // and leave all of the scraps to the last.
+  worth: List<Int>,
   candidates: List<Count> = [],  // The blocks that have some worth.
 }
 
-// The worker takes what its blocks allow, and fetches more until it has at most `room_left`.
-fn Chooser.take_turn(edit self, edit taker: Taker, room_left: Int) {
+// The worker takes what its blocks allow, and fetches more until its room is at most `level`.
+fn Chooser.take_turn(edit self, edit taker: Taker, level: Int) {
   worker = taker.worker
-  if @pool.rooms[worker] == 0 { return }
   var turn = Turn {
     worker,
     is_held: List.filled(@links.size, false),
@@ -76,7 +78,7 @@ fn Chooser.take_turn(edit self, edit taker: Taker, room_left: Int) {
   }
 
   for block in taker.blocks { @hold(edit turn, block) }
-  while @pool.rooms[worker] > room_left {
+  while @pool.rooms[worker] > level {
     if turn.best_block() is some(block) {
       @hold(edit turn, block)
     } else {
@@ -92,7 +94,7 @@ fn Chooser.take_turn(edit self, edit taker: Taker, room_left: Int) {
   taker.blocks = turn.held
 }
 
-// Takes the offers between a block and those that are held already, and adds up the others.
+// Takes the offers between a block and those that are held already, and counts the others.
 fn Chooser.hold(edit self, edit turn: Turn, block: Count) {
   room = @pool.rooms[turn.worker]
   if room == 0 or turn.is_held[block] { return }
@@ -105,7 +107,8 @@ fn Chooser.hold(edit self, edit turn: Turn, block: Count) {
     } else {
       edit worth = turn.worth[link.other]
       if worth == 0 { turn.candidates.push(link.other) }
-      worth += min(@pool.offers[link.offer].size(), room - worth)
+      fits = @pool.offers[link.offer].size() <= room
+      worth += min(if fits { 2 } else { 1 }, room - worth)
     }
   }
 }

@@ -20,7 +20,7 @@ test "a run goes to a worker that holds its blocks, before anybody fetches one" 
   expect chosen([(1, 2), (5, 6)], [100, 100, 0, 0, 0, 0, 0]) == [(1, 1, 2, 100), (0, 5, 6, 100)]
 }
 
-test "a worker fetches the block that brings it the most pairs" {
+test "a worker fetches the block that brings it the most runs" {
   expect chosen([(0, 2), (0, 5), (3, 5)], [200, 0, 0, 0, 0, 0, 100])
     == [(6, 0, 2, 100), (0, 0, 5, 100), (0, 3, 5, 100)]
   expect chosen([(0, 2), (0, 5), (3, 5)], [200, 100, 0, 0, 0, 0, 0])

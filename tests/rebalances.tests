@@ -14,6 +14,10 @@ fn after_helping() -> Plan {
   plan
 }
 
+fn from_the_start(worker_count: Int, speed_of: fn(Int) -> Int) -> List<Report> {
+  List.filled_by(worker_count, worker => Report { worker, position: 0, speed: speed_of(worker) })
+}
+
 test "a walk loses its end, even partway through a pair of blocks" {
   var plan = Plan.new(70, 7)
   expect plan.rebalance(reports([(0, 345, 1), (1, 45, 1)])) == [
@@ -75,12 +79,7 @@ test "pairs that a rebalance moved don't count as inherited" {
 
 test "half of 100 workers are twice as fast, and fetch few blocks" {
   var plan = Plan.new(1_000_000, 100)
-  _ = plan.rebalance(List.filled_by(100, worker => Report {
-    worker,
-    position: 0,
-    speed: 2 - worker % 2,
-  }))
-
+  _ = plan.rebalance(from_the_start(100, worker => 2 - worker % 2))
   for worker in 0..100 {
     expect plan.pair_count(worker) == if worker % 2 == 0 { 6_666_660_000 } else { 3_333_330_000 }
     expect plan.blocks(worker).size <= 30
@@ -111,4 +110,11 @@ test "a rebalance that's refused changes nothing" {
   before = copy plan
   expect plan.rebalance(reports([(0, 0, 1), (2, 0, 1)])) fails :already_dropped_out(2)
   expect_same(plan, before)
+}
+
+test "few blocks are fetched even if uneven blocks leave scraps" {
+  var plan = Plan.new(each(1_000_037, 12_345, 4_294_967_295), 100)
+  fast = each(0, 1)
+  _ = plan.rebalance(from_the_start(100, worker => if worker % 2 == fast { 2 } else { 1 }))
+  for worker in 0..100 { expect plan.blocks(worker).size <= 25 }
 }
