@@ -1,7 +1,8 @@
 // Checks what README.md says of the choice of heirs, using only the calls that a user has. The
 // claims would let any survivor inherit anything.
 
-import allpairs { Pair, Plan }
+import allpairs { Pair, Plan, Report }
+import random
 
 import ./rules { holds }
 
@@ -10,15 +11,16 @@ fn holds_both(plan: Plan, worker: Int, pair: Pair) -> Bool {
   holds(blocks, pair.first) and holds(blocks, pair.second)
 }
 
-fn expect_good_heirs(edit plan: Plan, lost: Int, finished: Int) {
-  first = Plan.new(plan.item_count(), plan.worker_count())
+// `by_dropout` has the pairs whose latest move was in a dropout.
+fn expect_good_heirs(edit plan: Plan, edit by_dropout: Set<Pair>, lost: Int, finished: Int) {
   before = copy plan
   takeovers = plan.drop_out(lost, finished)
+  by_dropout.extend(before.walk(lost, from: finished).list())
 
   var inherited = Map<Int, Int>()
   for worker in 0..plan.worker_count() {
     if plan.has_dropped_out(worker) { continue }
-    inherited[worker] = plan.pair_count(worker) - first.pair_count(worker)
+    inherited[worker] = plan.walk(worker).list().count(pair => by_dropout.has(pair))
   }
 
   fair_share = inherited.values().sum().ceil_div(inherited.size)
@@ -55,14 +57,36 @@ test "heirs are below their share, and have the blocks if they can" (
   losses: List<Loss>,
 ) {
   var plan = Plan.new(items, workers), survivors = List.filled_by(workers, worker => worker)
+  var by_dropout = Set<Pair>()
   for loss in losses.first_items(workers - 1) {
     lost = survivors.remove(Int(loss.pick) % survivors.size)
-    expect_good_heirs(edit plan, lost, plan.pair_count(lost) * loss.progress / 100)
+    expect_good_heirs(edit plan, edit by_dropout, lost, plan.pair_count(lost) * loss.progress / 100)
   }
 }
 
 test "the same holds for each kind of cover, down to the last worker" {
   workers = each(20, 31, 70)
-  var plan = Plan.new(2 * workers + 5, workers)
-  for step in 1..workers { expect_good_heirs(edit plan, step * 11 % workers, step % 3) }
+  var plan = Plan.new(2 * workers + 5, workers), by_dropout = Set<Pair>()
+  for step in 1..workers {
+    expect_good_heirs(edit plan, edit by_dropout, step * 11 % workers, step % 3)
+  }
+}
+
+test "after rebalances, only pairs that came by a dropout and stayed count as inherited" {
+  workers = each(4, 7, 12, 20)
+  var plan = Plan.new(3 * workers + 2, workers), by_dropout = Set<Pair>()
+  var survivors = List.filled_by(workers, worker => worker), rng = random.new(each(1..=6))
+  while survivors.size > 1 {
+    for _ in 0..rng.below(3) {
+      before = copy plan
+      reports = survivors.map(worker => Report { worker, position: 0, speed: 1 + rng.below(4) })
+      for change in plan.rebalance(reports) {
+        kept = plan.pair_count(change.worker) - change.pairs_gained
+        for pair in before.walk(change.worker, from: kept) { by_dropout.swap_remove(pair) }
+      }
+    }
+
+    lost = survivors.remove(rng.below(survivors.size))
+    expect_good_heirs(edit plan, edit by_dropout, lost, plan.pair_count(lost) / 4)
+  }
 }

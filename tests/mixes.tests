@@ -1,0 +1,149 @@
+// Checks any mix of dropouts and rebalances against the rules in NOTES.md, pair by pair, using only
+// the calls that a user has.
+
+import allpairs { Block, Change, Pair, Plan, Report }
+import random
+
+import ./rules { expect_same, expect_sound, holds, repeated }
+
+// Rounds every share down, and then gives out the spare pairs by rank.
+fn expected_shares(plan: Plan, reports: [Report]) -> Map<Int, Int> {
+  unfinished = Map.of(reports, each => (each.worker, plan.pair_count(each.worker) - each.position))
+  total = unfinished.values().sum()
+  total_speed = reports.sum(each => each.speed)
+  var shares = Map.of(reports, each => (each.worker, total * each.speed / total_speed))
+  ranked = reports
+    .filter(each => shares[each.worker] * total_speed != total * each.speed)
+    .sorted_by(each => (unfinished[each.worker] * total_speed <= total * each.speed, each.worker))
+  for each in ranked[..total - shares.values().sum()] { shares[each.worker] += 1 }
+  shares
+}
+
+fn expected_blocks(plan: Plan, worker: Int) -> List<Block> {
+  var blocks = Set.of(Plan.new(plan.item_count(), plan.worker_count()).blocks(worker))
+  for pair in plan.walk(worker) {
+    blocks.extend([plan.block_of(pair.first), plan.block_of(pair.second)])
+  }
+
+  blocks.keys().sorted_by(block => block.index)
+}
+
+fn expect_clean_rebalance(edit plan: Plan, reports: [Report]) {
+  before = copy plan
+  changes = plan.rebalance(reports)
+  expect_sound(plan)
+  expect plan.dropouts == before.dropouts
+  expect plan.history == before.history + [:rebalance(reports.sorted_by(each => each.worker))]
+
+  shares = expected_shares(before, reports)
+  var expected = List<Change>()
+  for worker in 0..plan.worker_count() {
+    (was, now) = (before.walk(worker).list(), plan.walk(worker).list())
+    (had, has) = (before.blocks(worker), plan.blocks(worker))
+    report = reports.first_where(each => each.worker == worker) else {
+      expect now == was and has == had
+      continue
+    }
+
+    expect now.size == report.position + shares[worker]
+    common = min(was.size, now.size)
+    expect now[..common] == was[..common]
+    expect has == expected_blocks(plan, worker)
+    if now.size == was.size { continue }
+
+    expected.push(Change {
+      worker,
+      pairs_gained: now.size - common,
+      pairs_lost: was.size - common,
+      blocks_to_fetch: has.filter(block => not had.has(block)),
+      blocks_to_release: had.filter(block => not has.has(block)),
+    })
+  }
+
+  expect changes == expected
+  expect_no_needless_fetch(before, plan, changes)
+
+  var other = copy before
+  expect other.rebalance(reports.reversed()) == changes
+  expect_same(other, plan)
+  expect other.rebalance(reports).is_empty()
+}
+
+// If a worker fetches anything, no other worker fetches for a pair that it had the blocks for.
+fn expect_no_needless_fetch(before: Plan, after: Plan, changes: [Change]) {
+  fetchers = changes.filter(each => not each.blocks_to_fetch.is_empty()).map(each => each.worker)
+  held = fetchers.map(worker => before.blocks(worker))
+  for at, worker in fetchers {
+    for pair in after.walk(worker, from: before.pair_count(worker)) {
+      expect holds_both(held[at], pair) or not held.any(blocks => holds_both(blocks, pair))
+    }
+  }
+}
+
+fn holds_both(blocks: [Block], pair: Pair) -> Bool {
+  holds(blocks, pair.first) and holds(blocks, pair.second)
+}
+
+type ItemCount = Int where 0 <= it <= 30
+type WorkerCount = Int where 1 <= it <= 14
+type Percent = Int where 0 <= it <= 100
+type SmallSpeed = Int where 0 <= it <= 4
+data Draw { pick: u8, progress: Percent, speed: SmallSpeed }
+type Step = lose(Draw) | rebalance(Draw, List<Draw>)
+
+fn run_steps(items: Int, workers: Int, steps: [Step]) {
+  var plan = Plan.new(items, workers), survivors = List.filled_by(workers, worker => worker)
+  for step in steps {
+    match step {
+      :lose(draw) => {
+        if survivors.size == 1 { continue }
+        lost = survivors.remove(Int(draw.pick) % survivors.size)
+        _ = plan.drop_out(lost, plan.pair_count(lost) * draw.progress / 100)
+        expect_sound(plan)
+      }
+      :rebalance(first, others) => {
+        var left = copy survivors, reports = List<Report>()
+        for draw in ([first] + others).first_items(left.size) {
+          worker = left.remove(Int(draw.pick) % left.size)
+          position = plan.pair_count(worker) * draw.progress / 100
+          reports.push(Report { worker, position, speed: draw.speed + Int(reports.is_empty()) })
+        }
+
+        expect_clean_rebalance(edit plan, reports)
+      }
+    }
+  }
+
+  expect_same(repeated(plan), plan)
+}
+
+test "any mix keeps the rules" (items: ItemCount, workers: WorkerCount, steps: List<Step>) {
+  run_steps(items, workers, steps)
+}
+
+test "a walk can be cut at any point, and then get its pairs back" {
+  plan = Plan.new(each(3, 11), each(2..=6))
+  for position in 0..=plan.pair_count(1) {
+    var changed = copy plan
+    for speed in [0, 1] {
+      expect_clean_rebalance(edit changed, [
+        Report { worker: 1, position, speed },
+        Report { worker: 0, position: plan.pair_count(0), speed: 1 - speed },
+      ])
+    }
+  }
+}
+
+test "a long mix keeps the rules, for each kind of cover" {
+  workers = each(20, 31, 70)
+  var rng = random.new(workers), steps = List<Step>()
+  for at in 0..12 {
+    draws = List.filled_by(1 + rng.below(workers), _ => {
+      Draw { pick: u8(rng.below(256)), progress: rng.below(60), speed: rng.below(5) }
+    })
+
+    steps.push(if at % 3 == 2 { :lose(draws[0]) } else { :rebalance(draws[0], draws[1..]) })
+  }
+
+  run_steps(each(15, 75), workers, steps)
+}
