@@ -5,19 +5,19 @@
 
 pub module
 
-part proofs/allpairs
+part proofs/allpairs, proofs/reports
 
 import ./blocks { max_count }
 import ./dropout
 import ./layout { Layout, max_worker_count }
 import ./ledger {
-  Gain, Ledger, only_heirs_change, others_keep_their_work, someone_else_survives,
+  Gain, Ledger, first_walks_grow, only_heirs_change, others_keep_their_work, someone_else_survives,
   walk_has_just_the_owned_pairs, walk_reads_every_extra_block, walk_reads_only_held_blocks,
   walks_fit_in_an_int,
 }
-import ./portions { Load, max_speed }
+import ./portions { Load, goes_first, is_fair, is_near, max_speed, surplus }
 import ./problem
-import ./rebalance { Goal }
+import ./rebalance { Goal, are_goals_of, meets, meets_goals }
 import ./run { total_size }
 import ./tile
 import ./walk as walks
@@ -71,6 +71,8 @@ pub type Plan {
   claim if @history.is_empty() {
     every share in @ledger.shares { share.extra_blocks.is_empty() }
   }
+  claim @dropouts
+    == @history.filter_map(event => if event is :dropout(lost) { some(lost) } else { none })
   claim @dropouts.size == @ledger.shares.count(share => share.has_dropped_out)
   claim every worker, share in @ledger.shares {
     share.has_dropped_out == @dropouts.any(dropout => dropout.worker == worker)
@@ -139,6 +141,12 @@ pub fn Plan.blocks(self, worker: Int) -> List<Block> fails Problem {
   }
 
   claim if succeeds and @history.is_empty() { result.size <= (3 * @worker_count() / 2).isqrt() + 2 }
+
+  claim if succeeds {
+    every item in 0..@item_count() {
+      if @is_dealt(worker, item) { @holds(worker, item) }
+    }
+  }
 
   // Beyond its pattern, a survivor holds no block that its walk doesn't read.
   claim if succeeds and not @dropouts.any(dropout => dropout.worker == worker) {
@@ -260,6 +268,10 @@ pub fn Plan.drop_out(edit self, worker: Int, finished: Int = 0) -> List<Takeover
   claim @item_count() == (old self).item_count() and @worker_count() == (old self).worker_count()
   claim every offset: Int { @has_offset(offset) == (old self).has_offset(offset) }
   claim if succeeds { @dropouts == old @dropouts + [Dropout { worker, finished }] }
+  claim if succeeds {
+    @history == old @history + [Event.dropout(Dropout { worker, finished })]
+  }
+
   claim if succeeds { @pairs(worker) == (old self).pairs(worker)[..finished] }
   claim every other in 0..@worker_count() {
     other == worker or (old self).pairs(other).is_prefix_of(@pairs(other))
@@ -350,60 +362,205 @@ fn Plan.report(self, gains: Map<Count, Gain>) -> List<Takeover> {
 // A Walk that was made earlier doesn't shrink or grow. So each reporting worker has to make a new
 // one before it passes the position that it reported.
 pub fn Plan.rebalance(edit self, reports: [Report]) -> List<Change> fails Problem uses nothing {
+  claim never panics
+  claim terminates
+  claim succeeds == (old self).can_rebalance(reports)
+  claim if fails { identical(self, old self) }
+  claim if fails problem { @is_fault_of(reports, problem) }
+  claim @item_count() == (old self).item_count() and @worker_count() == (old self).worker_count()
+  claim every offset: Int { @has_offset(offset) == (old self).has_offset(offset) }
+  claim @dropouts == old @dropouts
+  claim if succeeds {
+    @history.size == old @history.size + 1
+      and (old @history).is_prefix_of(@history)
+      and @history[@history.size - 1] is :rebalance(kept)
+      and is_permutation(kept, reports)
+      and is_in_order(kept)
+  }
+
+  claim if succeeds { @has_fair_shares(old self, reports) }
+
+  // No pair moves that a worker may have reached, and nothing changes for one that didn't report.
+  claim if succeeds {
+    every report in reports {
+      (old self).pairs(report.worker)[..report.position].is_prefix_of(@pairs(report.worker))
+    }
+  }
+
+  claim every other in 0..@worker_count() {
+    reports.any(report => report.worker == other) or @has_same_share(old self, other)
+  }
+
+  // The result has each worker once, says exactly how it changed, and leaves out nobody who did.
+  claim if succeeds {
+    every at in 1..result.size { result[at - 1].worker < result[at].worker }
+  }
+
+  claim if succeeds {
+    every change in result { @has_changed(old self, change) }
+  }
+
+  // A block is only fetched for a pair that was gained.
+  claim if succeeds {
+    every change in result {
+      every block in change.blocks_to_fetch { @has_gained_a_reader(old self, change.worker, block) }
+    }
+  } by {
+    fetched_block_is_read(old self, self, change, block)
+  }
+
+  claim if succeeds {
+    every other in 0..@worker_count() {
+      result.any(change => change.worker == other) or @has_same_share(old self, other)
+    }
+  }
+
+  spec before = self
   ordered = reports.sorted_by(report => report.worker)
-  goals = @goals(ordered)
-  extras = goals.map(goal => copy @ledger.shares[goal.worker].extra_blocks)
+  proof order_changes_no_verdict(self, reports, ordered)
+  loads = @checked_loads(ordered)
+  proof loads_fit(self, ordered, loads)
+  shares = portions.divide(loads)
+  goals = goals_for(ordered, loads, shares)
+  proof goals_are_allowed(self, ordered, loads, shares, goals)
+  old_extras = goals.map(goal => @ledger.shares[goal.worker].extra_blocks)
   rebalance.resize(edit @ledger, goals)
+  proof same_workers_survive(before.ledger, @ledger, goals)
+  spec listed = ordered
   @history.push(:rebalance(ordered))
+  proof shares_are_fair(before, self, listed, loads, shares, goals)
+  proof order_changes_no_share(before, self, reports, listed)
+  proof only_reporters_change(before, self, reports, listed, goals)
+  @changes(proof_only(before), goals, old_extras)
+}
+
+// The reports have to be in order of worker, so that any repeats are side by side.
+fn Plan.checked_loads(self, reports: [Report]) -> List<Load> fails Problem {
+  proved require every at in 1..reports.size { reports[at - 1].worker <= reports[at].worker }
+
+  claim never panics
+  claim terminates
+  claim if fails problem { @is_fault_of(reports, problem) }
+  claim if succeeds {
+    @are_loads_of(result, reports) and any load in result { load.speed > 0 }
+  }
+
+  var loads = List<Load>()
+  for at, report in reports {
+    invariant @are_loads_of(loads, reports[..at])
+
+    if at > 0 and reports[at - 1].worker == report.worker {
+      prove reports[..at].count(each => each.worker == report.worker) >= 1
+      prove reports[at..].count(each => each.worker == report.worker) >= 1
+      prove reports == reports[..at] + reports[at..]
+      fail Problem.repeated_worker(report.worker)
+    }
+
+    if @has_dropped_out(report.worker) { fail Problem.already_dropped_out(report.worker) }
+    pair_count = @pair_count(report.worker)
+    if not 0 <= report.position <= pair_count { fail Problem.bad_position(report.position) }
+    if not 0 <= report.speed <= max_speed { fail Problem.bad_speed(report.speed) }
+    loads.push(Load { unfinished: pair_count - report.position, speed: report.speed })
+  }
+
+  if loads.all(load => load.speed == 0) { fail Problem.no_speed }
+  loads
+}
+
+fn goals_for(reports: [Report], loads: [Load], shares: [Int]) -> List<Goal> {
+  proved require loads.size == reports.size, shares.size == reports.size
+  proved require every at, report in reports {
+    0 <= report.worker <= max_count
+      and report.position >= 0
+      and shares[at] >= 0
+      and report.position + max(loads[at].unfinished, shares[at]) <= Int.max_value()
+  }
+
+  claim never panics
+  claim are_goals_for(result, reports, loads, shares)
+
+  var goals = List<Goal>()
+  for at, report in reports {
+    invariant are_goals_for(goals, reports[..at], loads[..at], shares[..at])
+
+    goals.push(Goal {
+      worker: report.worker,
+      before: report.position + loads[at].unfinished,
+      after: report.position + shares[at],
+    })
+  }
+
+  goals
+}
+
+// `old_extras` has the extra blocks that each goal's worker held before the goals were met.
+fn Plan.changes(
+  self,
+  before: ProofOnly<Plan>,
+  goals: [Goal],
+  old_extras: [Set<Count>],
+) -> List<Change> {
+  proved require are_goals_of(goals, before.ledger), meets_goals(@ledger, before.ledger, goals)
+  proved require every at in 0..goals.size {
+    every earlier in 0..at { goals[earlier].worker < goals[at].worker }
+  }
+
+  proved require old_extras.size == goals.size
+  proved require every at, goal in goals {
+    identical(old_extras[at], before.ledger.shares[goal.worker].extra_blocks)
+  }
+
+  claim never panics
+  claim every at in 1..result.size { result[at - 1].worker < result[at].worker }
+  claim every change in result { @has_changed(before, change) }
+  claim every goal in goals {
+    goal.after == goal.before or result.any(change => change.worker == goal.worker)
+  }
 
   var changes = List<Change>()
   for at, goal in goals {
-    if goal.after != goal.before { changes.push(@change(goal, extras[at])) }
+    invariant every later in at..goals.size {
+      every change in changes { change.worker < goals[later].worker }
+    }
+
+    invariant every done in goals[..at] {
+      done.after == done.before or changes.any(change => change.worker == done.worker)
+    }
+
+    if goal.after != goal.before { changes.push(@change(before, goal, old_extras[at])) }
   }
 
   changes
 }
 
-// Checks reports that are in order of worker, and works out how long each walk should be.
-fn Plan.goals(self, reports: [Report]) -> List<Goal> fails Problem {
-  var loads = List<Load>()
-  for at, report in reports {
-    if at > 0 and reports[at - 1].worker == report.worker {
-      fail Problem.repeated_worker(report.worker)
-    }
+fn Plan.change(self, before: ProofOnly<Plan>, goal: Goal, old_extras: Set<Count>) -> Change {
+  proved require meets(@ledger, before.ledger, goal), goal.after != goal.before
+  proved require not before.ledger.shares[goal.worker].has_dropped_out
+  proved require identical(old_extras, before.ledger.shares[goal.worker].extra_blocks)
 
-    loads.push(@checked_load(report))
+  claim never panics
+  claim result.worker == goal.worker and @has_changed(before, result)
+
+  worker = goal.worker
+  extras = @ledger.shares[worker].extra_blocks
+  if goal.after > goal.before {
+    blocks_to_fetch = @difference(extras, old_extras)
+    proof growth_is_described(before, self, worker, goal.after - goal.before, blocks_to_fetch)
+    Change { worker, pairs_gained: goal.after - goal.before, blocks_to_fetch }
+  } else {
+    blocks_to_release = @difference(old_extras, extras)
+    proof growth_is_described(self, before, worker, goal.before - goal.after, blocks_to_release)
+    Change { worker, pairs_lost: goal.before - goal.after, blocks_to_release }
   }
-
-  if loads.all(load => load.speed == 0) { fail Problem.no_speed }
-  shares = portions.divide(loads)
-  List.filled_by(reports.size, at => {
-    position = reports[at].position
-    Goal {
-      worker: reports[at].worker,
-      before: position + loads[at].unfinished,
-      after: position + shares[at],
-    }
-  })
 }
 
-fn Plan.checked_load(self, report: Report) -> Load fails Problem {
-  if @has_dropped_out(report.worker) { fail Problem.already_dropped_out(report.worker) }
-  pair_count = @pair_count(report.worker)
-  if not 0 <= report.position <= pair_count { fail Problem.bad_position(report.position) }
-  if not 0 <= report.speed <= max_speed { fail Problem.bad_speed(report.speed) }
-  Load { unfinished: pair_count - report.position, speed: report.speed }
-}
+fn Plan.difference(self, indexes: Set<Count>, left_out: Set<Count>) -> List<Block> {
+  proved require every index in indexes { index < @worker_count() }
 
-fn Plan.change(self, goal: Goal, old_extras: Set<Count>) -> Change {
-  extras = @ledger.shares[goal.worker].extra_blocks
-  Change {
-    worker: goal.worker,
-    pairs_gained: max(goal.after - goal.before, 0),
-    pairs_lost: max(goal.before - goal.after, 0),
-    blocks_to_fetch: @described(extras.difference(old_extras).keys()),
-    blocks_to_release: @described(old_extras.difference(extras).keys()),
-  }
+  claim never panics
+  claim @lists_difference(result, indexes, left_out)
+
+  @described(indexes.keys().filter(index => not left_out.has(index)))
 }
 
 fn Plan.has_worker(self, worker: Int) -> Bool { 0 <= worker < @worker_count() }
@@ -523,6 +680,122 @@ pub spec fn Plan.can_drop_out(self, worker: Int, finished: Int) -> Bool {
     and not @dropouts.any(dropout => dropout.worker == worker)
     and 0 <= finished <= @pairs(worker).size
     and (@dropouts.size != @worker_count() - 1 or finished == @pairs(worker).size)
+}
+
+// A rebalance needs good reports from different workers, and a speed above 0.
+pub spec fn Plan.can_rebalance(self, reports: [Report]) -> Bool {
+  (every report in reports { @is_good(report) })
+    and reports.all_distinct(report => report.worker)
+    and reports.any(report => report.speed > 0)
+}
+
+pub spec fn Plan.is_good(self, report: Report) -> Bool {
+  0 <= report.worker < @worker_count()
+    and not @dropouts.any(dropout => dropout.worker == report.worker)
+    and 0 <= report.position <= @pairs(report.worker).size
+    and 0 <= report.speed < 1 << 32
+}
+
+// Whether a problem is a true reason to refuse some reports.
+pub spec fn Plan.is_fault_of(self, reports: [Report], problem: Problem) -> Bool {
+  match problem {
+    :no_such_worker(named) => {
+      reports.any(report => report.worker == named) and not 0 <= named < @worker_count()
+    }
+    :already_dropped_out(named) => {
+      reports.any(report => report.worker == named) and @dropouts.any(gone => gone.worker == named)
+    }
+    :repeated_worker(named) => reports.count(report => report.worker == named) > 1
+    :bad_position(named) => {
+      any report in reports {
+        report.position == named and not 0 <= named <= @pairs(report.worker).size
+      }
+    }
+    :bad_speed(named) => reports.any(report => report.speed == named) and not 0 <= named < 1 << 32
+    :no_speed => reports.all(report => report.speed <= 0)
+    else => false
+  }
+}
+
+pub spec fn is_in_order(reports: [Report]) -> Bool {
+  every at in 0..reports.size {
+    every earlier in 0..at { reports[earlier].worker < reports[at].worker }
+  }
+}
+
+pub spec fn Plan.unfinished(self, report: Report) -> Int {
+  @pairs(report.worker).size - report.position
+}
+
+// Whether the same unfinished pairs are now shared in proportion to speed, to within a pair each.
+// Rounding up goes first to those that had more than their exact share, and then to the lowest.
+pub spec fn Plan.has_fair_shares(self, before: Plan, reports: [Report]) -> Bool {
+  total = reports.sum(report => before.unfinished(report))
+  speed = reports.sum(report => report.speed)
+  reports.sum(report => @unfinished(report)) == total
+    and @is_rounded_fairly(before, reports, total, speed)
+}
+
+pub spec fn Plan.is_rounded_fairly(
+  self,
+  before: Plan,
+  reports: [Report],
+  total: Int,
+  speed: Int,
+) -> Bool {
+  (every report in reports { is_near(@unfinished(report), report.speed, total, speed) })
+    and every up in reports {
+      every down in reports {
+        if surplus(@unfinished(up), up.speed, total, speed) > 0
+            and surplus(@unfinished(down), down.speed, total, speed) < 0 {
+          goes_first(
+            surplus(before.unfinished(up), up.speed, total, speed) > 0,
+            surplus(before.unfinished(down), down.speed, total, speed) > 0,
+            up.worker < down.worker,
+          )
+        }
+      }
+    }
+}
+
+// Whether a worker has only gained, or only lost, and exactly what a change says.
+pub spec fn Plan.has_changed(self, before: Plan, change: Change) -> Bool {
+  not @dropouts.any(gone => gone.worker == change.worker)
+    and if change.pairs_gained > 0 {
+      @has_added(before, change.worker, change.pairs_gained, change.blocks_to_fetch)
+        and change.pairs_lost == 0
+        and change.blocks_to_release.is_empty()
+    } else {
+      before.has_added(self, change.worker, change.pairs_lost, change.blocks_to_release)
+        and change.pairs_gained == 0
+        and change.blocks_to_fetch.is_empty()
+    }
+}
+
+// Whether a worker has all that it has in another plan, and just these pairs and blocks besides.
+pub spec fn Plan.has_added(
+  self,
+  other: Plan,
+  worker: Int,
+  pair_count: Int,
+  added: [Block],
+) -> Bool {
+  0 <= worker < @worker_count()
+    and pair_count > 0
+    and other.pairs(worker).is_prefix_of(@pairs(worker))
+    and @pairs(worker).size == other.pairs(worker).size + pair_count
+    and @is_block_list(added)
+    and every item in 0..@item_count() {
+      Int(@holds(worker, item))
+        == Int(other.holds(worker, item)) + Int(added.any(block => block.has(item)))
+    }
+}
+
+// Whether a block has an item of a pair that's been added to a worker's walk.
+pub spec fn Plan.has_gained_a_reader(self, before: Plan, worker: Int, block: Block) -> Bool {
+  any pair in @pairs(worker) {
+    (block.has(pair.first) or block.has(pair.second)) and not before.pairs(worker).has(pair)
+  }
 }
 
 // No walk has anything but pairs of distinct items, each written one way round.

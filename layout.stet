@@ -9,7 +9,7 @@ part proofs/layout
 import ./blocks { Blocks, Count, Span }
 import ./covers/choose
 import ./covers/cover { Cover, ahead, behind, most_offsets }
-import ./run { Run }
+import ./run { Run, pairs_in }
 import ./tile { Pair, Tile }
 
 // A plan takes about 90 bytes a worker, and running out of memory would stop the caller's program.
@@ -86,10 +86,32 @@ pub fn Layout.blocks_read_by(self, run: Run) -> [Count; 2] {
   [@blocks.block_of(run.tile.firsts.start), @blocks.block_of(run.tile.seconds.start)]
 }
 
-// None of the runs can be empty.
 pub fn Layout.blocks_needed_by(self, runs: [Run]) -> Set<Count> {
+  proved require every run in runs { run.size() > 0 and @is_dealt(run.tile) }
+
+  claim never panics
+  claim every block in result {
+    any pair in pairs_in(runs) { @reads(pair, block) }
+  }
+
+  claim every run in runs { @has_blocks_of(result, run.tile) }
+
   var blocks = Set<Count>()
-  for run in runs { blocks.extend(@blocks_read_by(run)) }
+  for at, run in runs {
+    invariant every block in blocks {
+      any pair in pairs_in(runs) { @reads(pair, block) }
+    }
+
+    invariant every earlier in runs[..at] { @has_blocks_of(blocks, earlier.tile) }
+
+    spec first = run.tile.pair_at(run.start)
+    prove run.pairs()[0] == first and @has_pair(first)
+    prove pairs_in(runs).has(first)
+    [low, high] = @blocks_read_by(run)
+    blocks.add(low)
+    blocks.add(high)
+  }
+
   blocks
 }
 
@@ -148,6 +170,13 @@ pub spec fn Layout.own_runs(self, worker: Count) -> [Run] {
 pub spec fn Layout.reads(self, pair: Pair, block: Count) -> Bool {
   @has_pair(pair)
     and (@blocks.block_of(pair.first) == block or @blocks.block_of(pair.second) == block)
+}
+
+pub spec fn Layout.has_blocks_of(self, blocks: Set<Count>, tile: Tile) -> Bool {
+  tile.firsts.start < @item_count()
+    and tile.seconds.start < @item_count()
+    and blocks.has(@blocks.block_of(tile.firsts.start))
+    and blocks.has(@blocks.block_of(tile.seconds.start))
 }
 
 // Whether a tile is the one that `slot_of` finds for each of its pairs, which all read the same two

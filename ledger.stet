@@ -74,11 +74,18 @@ fn Ledger.uncut_tiles(self, worker: Count) -> Count {
 // How many pairs a survivor got by a dropout, and has had ever since.
 pub fn Ledger.inherited_pair_count(self, worker: Count) -> Int {
   require worker < @shares.size
+  proved require pairs_in(@shares[worker].runs).size <= Int.max_value()
+
+  claim never panics
+  claim 0 <= result <= pairs_in(@shares[worker].runs).size
 
   runs = @shares[worker].runs
   uninherited = @uninherited.get(worker) else return total_size(runs)
   var count = 0
   for at, run in runs {
+    invariant 0 <= count <= pairs_in(runs[..at]).size
+
+    prove pairs_in(runs) == pairs_in(runs[..at]) + run.pairs() + pairs_in(runs[at + 1..])
     if uninherited.get(at) != true { count += run.size() }
   }
 
@@ -151,7 +158,7 @@ pub fn Ledger.retire(
 
     // The runs that are still waiting count as the lost worker's, so no pair is ever unaccounted
     // for.
-    invariant @is_sound_with(worker, unfinished[at..])
+    invariant @is_sound_with(unfinished[at..])
 
     prove pairs_in(unfinished[..at + 1]).size == pairs_in(unfinished[..at]).size + run.size()
     prove pairs_in(unfinished) == pairs_in(unfinished[..at + 1]) + pairs_in(unfinished[at + 1..])
@@ -159,7 +166,8 @@ pub fn Ledger.retire(
     spec earlier_gains = gains
     @hand_over(run, heirs[at], edit gains.get_or_insert(heirs[at], Gain {}))
     proof handover_is_reported(before, earlier, self, worker, earlier_gains, gains, run, heirs[at])
-    proof handover_is_accounted_for(earlier, self, worker, unfinished[at..], heirs[at])
+    proof handover_is_accounted_for(earlier, self, unfinished[at..], heirs[at])
+    proof handover_moves_nothing_else(earlier, self, worker, run, heirs[at])
     proof moves_add_up(before, earlier, self, worker)
   }
 
@@ -170,7 +178,20 @@ pub fn Ledger.retire(
 // read. Returns the rest of its runs, which have to be handed out.
 pub fn Ledger.shorten(edit self, worker: Count, length: Int) -> List<Run> {
   require worker < @shares.size and not @shares[worker].has_dropped_out, length >= 0
+  proved require length <= @pairs(worker).size
+  proved require every run in @work(worker) { @layout.is_dealt(run.tile) }
 
+  claim never panics
+  claim terminates
+  claim @is_after_cut(old self, worker, result) and @pairs(worker).size == length
+  claim not @shares[worker].has_dropped_out
+  claim every block in @shares[worker].extra_blocks {
+    (old @shares)[worker].extra_blocks.has(block)
+  }
+
+  claim every run in result { run.size() > 0 }
+
+  spec before = self
   runs = @runs(worker)
   uncut = @uncut_tiles(worker)
   (whole, pairs_after) = locate(runs[..uncut], length)
@@ -185,14 +206,37 @@ pub fn Ledger.shorten(edit self, worker: Count, length: Int) -> List<Run> {
   share.tiles_cut = u32(@layout.tiles_per_worker() - whole)
   share.runs = kept
   share.extra_blocks.retain(block => needed.has(block))
+  prove needs_its_blocks(@shares[worker], @layout)
+  proof shortening_is_a_cut(before, self, worker, whole, needed, lost)
   lost
 }
 
 // Gives out the runs that `shorten` returned.
 pub fn Ledger.hand_out(edit self, handovers: [Handover]) {
-  for handover in handovers {
+  spec waiting = handovers.map(handover => handover.run)
+
+  proved require @is_sound_with(waiting)
+  proved require every handover in handovers {
+    handover.run.size() > 0
+      and handover.heir < @shares.size
+      and not @shares[handover.heir].has_dropped_out
+  }
+
+  claim never panics
+  claim terminates
+  claim @is_sound() and @has_handed_out(old self, handovers)
+
+  spec before = self
+  for at, handover in handovers {
+    invariant @is_sound_with(waiting[at..]) and @has_handed_out(before, handovers[..at])
+
+    spec earlier = self
     var gain = Gain {}
+    prove waiting[at..][0] == handover.run and waiting[at..][1..] == waiting[at + 1..]
     @hand_over(handover.run, handover.heir, edit gain, is_inherited: false)
+    proof handover_is_accounted_for(earlier, self, waiting[at..], handover.heir)
+    proof handovers_add_up(before, earlier, self, handovers[..at], handover)
+    prove handovers[..at + 1] == handovers[..at] + [handover]
   }
 }
 
@@ -213,7 +257,7 @@ fn Ledger.hand_over(edit self, run: Run, heir: Count, edit gain: Gain, is_inheri
   edit handovers = @handovers.get_or_insert(run.tile, [])
   if not is_inherited {
     // Rebalances can move a run any number of times, so its earlier moves are forgotten.
-    handovers.retain(each => each.run.start < run.start or run.end < each.run.end)
+    forget_covered(edit handovers, run)
     edit uninherited = @uninherited.get_or_insert(heir, [])
     uninherited.grow_to(@shares[heir].runs.size, false)
     uninherited.push(true)
@@ -229,6 +273,18 @@ fn Ledger.hand_over(edit self, run: Run, heir: Count, edit gain: Gain, is_inheri
   }
 
   proof new_blocks_are_needed(@layout, earlier, @shares[heir], run)
+}
+
+fn forget_covered(edit handovers: List<Handover>, run: Run) {
+  claim every pair: Pair {
+    run.has(pair)
+      or handovers.last_where(each => each.run.has(pair))
+        == (old handovers).last_where(each => each.run.has(pair))
+  } by {
+    covered_handovers_dont_matter(old handovers, run, pair)
+  }
+
+  handovers.retain(each => not run.covers(each.run))
 }
 
 // The claims above are written in terms of these definitions, which are never compiled.
@@ -286,12 +342,13 @@ spec fn needs_its_blocks(share: Share, layout: Layout) -> Bool {
 
 // Every pair is in the runs of its owner, once, and in nobody else's. Every worker holds the blocks
 // that its runs read.
-pub spec fn Ledger.is_sound(self) -> Bool { @is_sound_with(0, []) }
+pub spec fn Ledger.is_sound(self) -> Bool { @is_sound_with([]) }
 
-// The same, in the middle of a dropout, while some of a worker's runs are waiting for heirs.
-spec fn Ledger.is_sound_with(self, lost: Count, waiting: [Run]) -> Bool {
+// The same, in the middle of a change, while some runs are waiting for heirs. Until then, their
+// pairs count as their owners'.
+pub spec fn Ledger.is_sound_with(self, waiting: [Run]) -> Bool {
   (every worker in 0..@shares.size {
-    every pair: Pair { @accounts_for(worker, pair, lost, waiting) }
+    every pair: Pair { @accounts_for(worker, pair, waiting) }
   })
     and (every pair: Pair {
       if @layout.has_pair(pair) { @owner(pair) < @shares.size }
@@ -304,14 +361,17 @@ spec fn Ledger.is_sound_with(self, lost: Count, waiting: [Run]) -> Bool {
     and every run in waiting { @layout.is_dealt(run.tile) }
 }
 
-spec fn Ledger.accounts_for(self, worker: Count, pair: Pair, lost: Count, waiting: [Run]) -> Bool {
+spec fn Ledger.accounts_for(self, worker: Count, pair: Pair, waiting: [Run]) -> Bool {
   require worker < @shares.size
 
-  times_in(@work(worker), pair) + (if worker == lost { times_in(waiting, pair) } else { 0 })
-    == Int(@layout.has_pair(pair) and @owner(pair) == worker)
+  if @layout.has_pair(pair) and @owner(pair) == worker {
+    times_in(@work(worker), pair) + times_in(waiting, pair) == 1
+  } else {
+    times_in(@work(worker), pair) == 0
+  }
 }
 
-spec fn times_in(runs: [Run], pair: Pair) -> Int {
+pub spec fn times_in(runs: [Run], pair: Pair) -> Int {
   claim result >= 0
 
   runs.count(run => run.has(pair))
@@ -383,6 +443,49 @@ spec fn Ledger.has_new_blocks(self, before: Ledger, worker: Count, blocks: [Coun
     and every block in 0..@shares.size {
       blocks.has(block) == (@holds(worker, block) and not before.holds(worker, block))
     }
+}
+
+// Whether one worker has lost the end of its walk, and nothing has been done with it yet.
+pub spec fn Ledger.is_after_cut(self, before: Ledger, worker: Count, freed: [Run]) -> Bool {
+  identical(@layout, before.layout)
+    and identical(@handovers, before.handovers)
+    and worker < @shares.size
+    and (every other in 0..@shares.size {
+      other == worker or identical(@shares[other], before.shares[other])
+    })
+    and @pairs(worker) + pairs_in(freed) == before.pairs(worker)
+    and (every part in @work(worker) + freed {
+      any run in before.work(worker) { run.tile == part.tile }
+    })
+    and every run in @work(worker) {
+      if before.can_compare(worker, run.tile) { @can_compare(worker, run.tile) }
+    }
+}
+
+// Whether each worker has just gained the pairs that the handovers give it.
+pub spec fn Ledger.has_handed_out(self, before: Ledger, handovers: [Handover]) -> Bool {
+  identical(@layout, before.layout) and every worker in 0..@shares.size {
+    @has_grown_by(before, worker, pairs_for(worker, handovers))
+  }
+}
+
+// Whether a worker has more pairs at the end of its walk, and has kept its blocks.
+pub spec fn Ledger.has_grown_by(self, before: Ledger, worker: Count, pair_count: Int) -> Bool {
+  identical(@layout, before.layout)
+    and worker < @shares.size
+    and before.pairs(worker).is_prefix_of(@pairs(worker))
+    and @pairs(worker).size == before.pairs(worker).size + pair_count
+    and @shares[worker].has_dropped_out == before.shares[worker].has_dropped_out
+    and (every block in before.shares[worker].extra_blocks {
+      @shares[worker].extra_blocks.has(block)
+    })
+    and if pair_count == 0 { identical(@shares[worker], before.shares[worker]) }
+}
+
+pub spec fn pairs_for(worker: Int, handovers: [Handover]) -> Int {
+  claim result >= 0
+
+  handovers.sum(handover => if handover.heir == worker { handover.run.size() } else { 0 })
 }
 
 // What `hand_over` changes, and what it leaves alone.

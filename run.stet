@@ -14,6 +14,10 @@ pub fn Run.has(self, pair: Pair) -> Bool {
   @tile.has(pair) and @start <= @tile.index_of(pair) < @end
 }
 
+pub fn Run.covers(self, other: Run) -> Bool {
+  @start <= other.start and other.end <= @end and @tile == other.tile
+}
+
 pub fn total_size(runs: [Run]) -> Int {
   proved require pairs_in(runs).size <= Int.max_value()
 
@@ -62,8 +66,13 @@ pub fn split(runs: [Run], count: Int) -> (List<Run>, List<Run>) {
 pub fn locate(runs: [Run], count: Int) -> (Size, Int) {
   require count >= 0
 
+  claim result.0 <= runs.size and result.1 >= 0
+  claim pairs_in(runs[..result.0]).size + result.1 == count
+
   var left = count
   for at, run in runs {
+    invariant left >= 0 and pairs_in(runs[..at]).size + left == count
+
     if run.size() > left { return (at, left) }
     left -= run.size()
   }

@@ -1,10 +1,12 @@
-// Shows that a ledger starts sound, and that each step of a dropout keeps it so.
+// Shows that a ledger starts sound, and that each step of a change keeps it so.
 
 part of ledger
 
 proof fn starts_sound(ledger: Ledger) {
   require ledger.handovers.is_empty()
-  require every share in ledger.shares { not share.has_dropped_out and share.runs.is_empty() }
+  require every share in ledger.shares {
+    not share.has_dropped_out and share.tiles_cut == 0 and share.runs.is_empty()
+  }
 
   claim ledger.is_sound()
 
@@ -39,41 +41,162 @@ proof fn leaving_is_accounted_for(before: Ledger, after: Ledger, lost: Count, wa
     any run in before.work(lost) { run.tile == part.tile }
   }
 
-  claim after.is_sound_with(lost, waiting) and after.only_moved_from(before, lost)
+  claim after.is_sound_with(waiting) and after.only_moved_from(before, lost)
+
+  prove every worker in 0..after.shares.size {
+    worker == lost or after.work(worker) == before.work(worker)
+  }
+
+  cut_is_accounted_for(before, after, lost, [], waiting)
+}
+
+pub proof fn cut_is_accounted_for(
+  before: Ledger,
+  after: Ledger,
+  loser: Count,
+  waiting: [Run],
+  freed: [Run],
+) {
+  require before.is_sound_with(waiting), after.is_after_cut(before, loser, freed)
+
+  claim after.is_sound_with(waiting + freed)
 
   prove every pair: Pair {
     if after.layout.has_pair(pair) { after.owner(pair) == before.owner(pair) }
   }
 
   prove every worker in 0..after.shares.size {
-    worker == lost or after.work(worker) == before.work(worker)
+    worker == loser or after.work(worker) == before.work(worker)
   }
 
-  prove every pair: Pair {
-    times_in(after.work(lost), pair) + times_in(waiting, pair) == times_in(before.work(lost), pair)
+  prove every worker in 0..after.shares.size {
+    every pair: Pair { after.accounts_for(worker, pair, waiting + freed) }
   } by {
-    runs_list_each_pair_once(after.work(lost), pair)
-    runs_list_each_pair_once(waiting, pair)
-    runs_list_each_pair_once(before.work(lost), pair)
+    runs_list_each_pair_once(after.work(loser), pair)
+    runs_list_each_pair_once(freed, pair)
+    runs_list_each_pair_once(before.work(loser), pair)
+    prove times_in(after.work(loser), pair) + times_in(freed, pair)
+      == times_in(before.work(loser), pair)
+    prove times_in(waiting + freed, pair) == times_in(waiting, pair) + times_in(freed, pair)
+    prove before.accounts_for(worker, pair, waiting) and before.accounts_for(loser, pair, waiting)
+  }
+
+  prove every worker in 0..after.shares.size {
+    every run in after.work(worker) {
+      after.layout.is_dealt(run.tile) and after.can_compare(worker, run.tile)
+    }
+  } by {
+    prove before.layout.is_dealt(run.tile) and before.can_compare(worker, run.tile)
+    if worker != loser { blocks_are_kept(before, after, worker, run.tile) }
+  }
+
+  prove every run in freed { after.layout.is_dealt(run.tile) }
+}
+
+proof fn shortening_is_a_cut(
+  before: Ledger,
+  after: Ledger,
+  worker: Count,
+  whole: Size,
+  needed: Set<Count>,
+  freed: [Run],
+) {
+  require identical(after.layout, before.layout), identical(after.handovers, before.handovers)
+  require worker < before.shares.size, whole <= before.uncut_tiles(worker)
+  require every other in 0..after.shares.size {
+    other == worker or identical(after.shares[other], before.shares[other])
+  }
+
+  spec (was, now) = (before.shares[worker], after.shares[worker])
+  spec runs = before.work(worker)
+
+  require not was.has_dropped_out, not now.has_dropped_out, after.uncut_tiles(worker) == whole
+  require pairs_in(now.runs) + pairs_in(freed) == pairs_in(runs[whole..])
+  require every part in now.runs + freed {
+    any run in runs[whole..] { run.tile == part.tile }
+  }
+
+  require every run in now.runs {
+    before.layout.is_dealt(run.tile) and before.layout.has_blocks_of(needed, run.tile)
+  }
+
+  require every block in was.extra_blocks {
+    if needed.has(block) { now.extra_blocks.has(block) }
+  }
+
+  claim after.is_after_cut(before, worker, freed)
+  claim after.pairs(worker) == pairs_in(runs[..whole]) + pairs_in(now.runs)
+
+  prove after.work(worker) == runs[..whole] + now.runs
+  prove pairs_in(runs) == pairs_in(runs[..whole]) + pairs_in(runs[whole..])
+  prove every distance, run in runs[..whole] { after.can_compare(worker, run.tile) } by {
+    prove run.tile == before.layout.tile(worker, distance)
+    tile_is_dealt(before.layout, worker, distance)
+  }
+
+  prove every run in now.runs {
+    if before.can_compare(worker, run.tile) { after.can_compare(worker, run.tile) }
   }
 }
 
-proof fn handover_is_accounted_for(
+proof fn covered_handovers_dont_matter(handovers: [Handover], run: Run, pair: Pair) {
+  claim run.has(pair)
+    or handovers.filter(each => not run.covers(each.run)).last_where(each => each.run.has(pair))
+      == handovers.last_where(each => each.run.has(pair))
+
+  if handovers.size > 0 {
+    covered_handovers_dont_matter(handovers[..handovers.size - 1], run, pair)
+  }
+}
+
+// It doesn't matter how the waiting pairs are cut into runs, or ordered.
+pub proof fn waiting_runs_can_be_recut(ledger: Ledger, waiting: [Run], recut: [Run]) {
+  require ledger.is_sound_with(waiting)
+  require every pair: Pair { times_in(recut, pair) == times_in(waiting, pair) }
+  require every part in recut {
+    any run in waiting { run.tile == part.tile }
+  }
+
+  claim ledger.is_sound_with(recut)
+}
+
+proof fn handovers_add_up(
+  first: Ledger,
   before: Ledger,
   after: Ledger,
-  lost: Count,
-  waiting: [Run],
-  heir: Count,
+  earlier: [Handover],
+  handover: Handover,
 ) {
-  require lost < before.shares.size, heir != lost, waiting.size > 0
-  require before.is_sound_with(lost, waiting), after.is_after_handover(before, waiting[0], heir)
+  require before.has_handed_out(first, earlier), handover.run.size() > 0
+  require after.is_after_handover(before, handover.run, handover.heir)
 
-  claim after.is_sound_with(lost, waiting[1..]) and after.only_moved_from(before, lost)
+  claim after.has_handed_out(first, earlier + [handover])
 
   prove every worker in 0..after.shares.size {
-    every pair: Pair { after.accounts_for(worker, pair, lost, waiting[1..]) }
+    after.has_grown_by(first, worker, pairs_for(worker, earlier + [handover]))
   } by {
-    pair_follows_its_run(before, after, lost, waiting, heir, worker, pair)
+    prove before.has_grown_by(first, worker, pairs_for(worker, earlier))
+    if worker == handover.heir {
+      prove pairs_for(worker, earlier + [handover])
+        == pairs_for(worker, earlier) + handover.run.size()
+      prove after.pairs(worker) == before.pairs(worker) + handover.run.pairs()
+    } else {
+      prove pairs_for(worker, earlier + [handover]) == pairs_for(worker, earlier)
+      prove after.pairs(worker) == before.pairs(worker)
+    }
+  }
+}
+
+proof fn handover_is_accounted_for(before: Ledger, after: Ledger, waiting: [Run], heir: Count) {
+  require waiting.size > 0
+  require before.is_sound_with(waiting), after.is_after_handover(before, waiting[0], heir)
+
+  claim after.is_sound_with(waiting[1..])
+
+  prove every worker in 0..after.shares.size {
+    every pair: Pair { after.accounts_for(worker, pair, waiting[1..]) }
+  } by {
+    pair_follows_its_run(before, after, waiting, heir, worker, pair)
   }
 
   prove every worker in 0..after.shares.size {
@@ -88,26 +211,46 @@ proof fn handover_is_accounted_for(
 proof fn pair_follows_its_run(
   before: Ledger,
   after: Ledger,
-  lost: Count,
   waiting: [Run],
   heir: Count,
   worker: Count,
   pair: Pair,
 ) {
-  require lost < before.shares.size, worker < before.shares.size, heir != lost, waiting.size > 0
-  require before.accounts_for(worker, pair, lost, waiting),
-    before.accounts_for(lost, pair, lost, waiting)
+  require worker < before.shares.size, waiting.size > 0, before.layout.is_dealt(waiting[0].tile)
+  require before.accounts_for(worker, pair, waiting)
+  require if before.layout.has_pair(pair) {
+    before.owner(pair) < before.shares.size
+      and before.accounts_for(before.owner(pair), pair, waiting)
+  }
+
   require after.is_after_handover(before, waiting[0], heir)
 
-  claim after.accounts_for(worker, pair, lost, waiting[1..])
+  claim after.accounts_for(worker, pair, waiting[1..])
 
   run = waiting[0]
   prove times_in(waiting, pair) == Int(run.has(pair)) + times_in(waiting[1..], pair)
 
-  // A waiting pair still belongs to the lost worker, so handing it over takes it from nobody else.
-  prove if run.has(pair) { before.layout.has_pair(pair) and before.owner(pair) == lost }
+  // A waiting pair is in no walk, so handing it over takes it from nobody else.
+  prove if run.has(pair) {
+    before.layout.has_pair(pair)
+      and times_in(before.work(worker), pair) == 0
+      and times_in(waiting[1..], pair) == 0
+  }
+
   prove after.work(worker)
     == if worker == heir { before.work(worker) + [run] } else { before.work(worker) }
+}
+
+proof fn handover_moves_nothing_else(
+  before: Ledger,
+  after: Ledger,
+  lost: Count,
+  run: Run,
+  heir: Count,
+) {
+  require after.is_after_handover(before, run, heir)
+
+  claim after.only_moved_from(before, lost)
 }
 
 proof fn blocks_are_kept(before: Ledger, after: Ledger, worker: Count, tile: Tile) {
@@ -342,4 +485,13 @@ pub proof fn someone_else_survives(ledger: Ledger, lost: Count) {
   require ledger.shares.count(share => share.has_dropped_out) != ledger.shares.size - 1
 
   claim ledger.has_survivor_besides(lost)
+}
+
+pub proof fn first_walks_grow(ledger: Ledger, fewer: Count, more: Count) {
+  require fewer <= more <= ledger.shares.size
+  decreases more
+
+  claim ledger.first_walks(fewer).size <= ledger.first_walks(more).size
+
+  if fewer < more { first_walks_grow(ledger, fewer, more - 1) }
 }
