@@ -1,8 +1,8 @@
-// Users save positions and dropouts, which only mean something for the same walks in the same
+// Users save positions and histories, which only mean something for the same walks in the same
 // order. So a change that alters these numbers breaks their unfinished jobs, and needs a new major
 // version.
 
-import allpairs { Plan }
+import allpairs { Plan, Report }
 
 type Fingerprint { value: Int = 0 }
 
@@ -98,4 +98,32 @@ test down_to_one_worker {
   9, 20   => 826_631_829
   100, 13 => 409_644_153
   150, 70 => 125_444_598
+}
+
+// Who takes which pairs is the package's choice, but every machine has to make the same one.
+fn after_rebalances(item_count: Int, worker_count: Int) -> Int {
+  var plan = Plan.new(item_count, worker_count), print = Fingerprint {}
+  for round in 0..3 {
+    reports = List.filled_by(worker_count - round, at => round + at).map(worker => {
+      Report { worker, position: plan.pair_count(worker) / 5, speed: (worker * 7 + round) % 5 }
+    })
+
+    for change in plan.rebalance(reports) {
+      print.add([change.worker, change.pairs_gained, change.pairs_lost])
+      print.add((change.blocks_to_fetch + change.blocks_to_release).map(block => block.index))
+    }
+
+    print.add_dropout(edit plan, round)
+  }
+
+  for worker in 0..worker_count { print.add_walk(plan, worker) }
+  print.value
+}
+
+test after_rebalances {
+  70, 7    => 913_725_153
+  9, 20    => 751_316_025
+  200, 16  => 169_645_689
+  300, 91  => 431_213_919
+  450, 100 => 523_394_115
 }
