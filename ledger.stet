@@ -113,7 +113,21 @@ pub fn Ledger.owner(self, pair: Pair) -> Count {
 
   slot = @layout.slot_of(pair)
   handovers = @handovers.get(@layout.tile(slot.worker, slot.distance)) else return slot.worker
-  handovers.last_where(handover => handover.run.has(pair))?.heir else slot.worker
+  find_heir(handovers, pair) else slot.worker
+}
+
+fn find_heir(handovers: [Handover], pair: Pair) -> Count? {
+  claim never panics
+  claim terminates
+  claim result == latest_heir(handovers, pair)
+
+  for at, handover in reverse handovers {
+    invariant latest_heir(handovers, pair) == latest_heir(handovers[..at], pair)
+
+    if handover.run.has(pair) { return handover.heir }
+  }
+
+  none
 }
 
 // Leaves a worker with just the runs that it has finished, and gives each of its other runs to the
@@ -253,17 +267,14 @@ fn Ledger.hand_over(edit self, run: Run, heir: Count, edit gain: Gain, is_inheri
   claim @has_new_blocks(old self, heir, gain.blocks[old gain.blocks.size..])
 
   prove @layout.has_pair(run.tile.pair_at(run.start))
-  spec earlier = @shares[heir]
-  edit handovers = @handovers.get_or_insert(run.tile, [])
+  spec before = self
+  record(edit @handovers.get_or_insert(run.tile, []), Handover { run, heir }, not is_inherited)
   if not is_inherited {
-    // Rebalances can move a run any number of times, so its earlier moves are forgotten.
-    forget_covered(edit handovers, run)
     edit uninherited = @uninherited.get_or_insert(heir, [])
     uninherited.grow_to(@shares[heir].runs.size, false)
     uninherited.push(true)
   }
 
-  handovers.push(Handover { run, heir })
   @shares[heir].runs.push(run)
   gain.pair_count += run.size()
   [low, high] = @layout.blocks_read_by(run)
@@ -272,19 +283,22 @@ fn Ledger.hand_over(edit self, run: Run, heir: Count, edit gain: Gain, is_inheri
     gain.blocks.push(high)
   }
 
-  proof new_blocks_are_needed(@layout, earlier, @shares[heir], run)
+  proof new_blocks_are_needed(@layout, before.shares[heir], @shares[heir], run)
+  proof owners_follow_the_record(before, self, run, heir)
 }
 
-fn forget_covered(edit handovers: List<Handover>, run: Run) {
+// Rebalances can move a run any number of times, so they forget its earlier moves.
+fn record(edit handovers: List<Handover>, handover: Handover, forgets: Bool) {
+  claim never panics
   claim every pair: Pair {
-    run.has(pair)
-      or handovers.last_where(each => each.run.has(pair))
-        == (old handovers).last_where(each => each.run.has(pair))
+    latest_heir(handovers, pair)
+      == if handover.run.has(pair) { some(handover.heir) } else { latest_heir(old handovers, pair) }
   } by {
-    covered_handovers_dont_matter(old handovers, run, pair)
+    covered_handovers_dont_matter(old handovers, handover.run, pair)
   }
 
-  handovers.retain(each => not run.covers(each.run))
+  if forgets { handovers.retain(each => not handover.run.covers(each.run)) }
+  handovers.push(handover)
 }
 
 // The claims above are written in terms of these definitions, which are never compiled.
@@ -480,6 +494,11 @@ pub spec fn Ledger.has_grown_by(self, before: Ledger, worker: Count, pair_count:
       @shares[worker].extra_blocks.has(block)
     })
     and if pair_count == 0 { identical(@shares[worker], before.shares[worker]) }
+}
+
+spec fn latest_heir(handovers: [Handover], pair: Pair) -> Count? {
+  last = try handovers.last()
+  if last.run.has(pair) { last.heir } else { latest_heir(handovers[..handovers.size - 1], pair) }
 }
 
 pub spec fn pairs_for(worker: Int, handovers: [Handover]) -> Int {

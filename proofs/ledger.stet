@@ -141,11 +141,44 @@ proof fn shortening_is_a_cut(
 
 proof fn covered_handovers_dont_matter(handovers: [Handover], run: Run, pair: Pair) {
   claim run.has(pair)
-    or handovers.filter(each => not run.covers(each.run)).last_where(each => each.run.has(pair))
-      == handovers.last_where(each => each.run.has(pair))
+    or latest_heir(handovers.filter(each => not run.covers(each.run)), pair)
+      == latest_heir(handovers, pair)
 
   if handovers.size > 0 {
     covered_handovers_dont_matter(handovers[..handovers.size - 1], run, pair)
+  }
+}
+
+proof fn owners_follow_the_record(before: Ledger, after: Ledger, run: Run, heir: Count) {
+  require identical(after.layout, before.layout), before.layout.is_dealt(run.tile)
+  require after.handovers.has(run.tile)
+  require every tile: Tile {
+    tile == run.tile or identical(after.handovers.get(tile), before.handovers.get(tile))
+  }
+
+  require every pair: Pair {
+    latest_heir(after.handovers[run.tile], pair)
+      == if run.has(pair) {
+        some(heir)
+      } else if before.handovers.has(run.tile) {
+        latest_heir(before.handovers[run.tile], pair)
+      } else {
+        none
+      }
+  }
+
+  claim every pair: Pair {
+    if after.layout.has_pair(pair) {
+      after.owner(pair) == if run.has(pair) { heir } else { before.owner(pair) }
+    }
+  } by {
+    slot = before.layout.slot_of(pair)
+    if before.layout.tile(slot.worker, slot.distance) == run.tile {
+      prove after.owner(pair) == (latest_heir(after.handovers[run.tile], pair) else slot.worker)
+      cases before.handovers.has(run.tile)
+    } else {
+      prove not run.has(pair)
+    }
   }
 }
 
