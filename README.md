@@ -37,12 +37,57 @@ demo/main.stet is a whole job, which loses a worker partway through.
 | `pair_count(worker)` | The length of its whole walk. |
 | `owner(a, b)` | The worker that compares two items, given in either order. |
 | `drop_out(worker, finished)` | Reassigns its pairs, apart from the first `finished`, which is 0 by default. Returns each heir's added pair count and extra blocks. |
+| `rebalance(reports)` | Shares the reporting workers' unfinished pairs among them, in proportion to their speeds. Returns the pairs that each gained or lost, and the blocks to fetch or release. |
+| `history` | The accepted dropouts and rebalances, in order. Each is a `:dropout(dropout)` or a `:rebalance(reports)`. |
 | `dropouts`, `has_dropped_out(worker)` | Who has dropped out so far. |
 | `block_of(item)`, `offsets()` | An item's block, and the pattern that the workers rotate. |
 
 A call that's refused fails with a `Problem`, and changes nothing.
 
-**A plan doesn't need to be sent or saved.** Each machine makes its own from the two counts, and repeats `dropouts` in the same order, so have one machine decide that order. They all need the same version of this package. A Walk that was made before a dropout doesn't grow, so an heir makes a new one from its position.
+**A plan doesn't need to be sent or saved.** Each machine makes its own from the two counts, and repeats the calls in `history` in the same order, so have one machine decide that order. They all need the same version of this package. A Walk that was made before a dropout doesn't grow, so an heir makes a new one from its position.
+
+## Rebalancing while workers run
+A job ends when its slowest worker does, so `rebalance` moves pairs from the ends of slow workers' walks to the ends of fast ones'. Each `Report` has a surviving worker, a position in its walk, and a relative speed from 0 to 2^32 - 1. The pairs from those positions on are shared out by speed, to within one pair. Speed 0 leaves a worker nothing more to do, but it can get work later, from a rebalance or a dropout. Workers that don't report aren't changed, and needn't stop.
+
+**A Walk that was made earlier doesn't shrink,** so a worker that carried on with one would compare pairs that are now somebody else's. That's why a reported position is a promise not to pass it:
+
+1. The worker reports a position at or a little ahead of where it is, and works up to it at most.
+2. One machine gathers the reports, calls `rebalance`, and sends everybody the new entry of `history`. It uses each report once.
+3. The worker repeats the history up to the rebalance that has its report. It fetches and releases its blocks, and makes a new walk from where it really is. Only then may it pass the position.
+
+If the call is refused, or a report isn't used, tell the worker, so that it can carry on.
+
+```stet
+import you/allpairs { Plan, Report }
+
+fn main() {
+  var plan = Plan.new(70, 7)
+
+  // This is worker 1, which has compared 40 pairs. It promises to stop after 5 more.
+  var walk = plan.walk(1, from: 40)
+  mine = Report { worker: 1, position: min(walk.position + 5, plan.pair_count(1)), speed: 1 }
+
+  // It keeps working while it waits. Test the position before calling `next`, which passes a pair.
+  while walk.position < mine.position and walk.next() is some(pair) {
+    Console.print("compare {pair.first} with {pair.second}")
+  }
+
+  // The reports arrive. Worker 0 has finished, and is just as fast.
+  reports = [Report { worker: 0, position: 345, speed: 1 }, mine]
+  for change in plan.rebalance(reports) {
+    if change.worker != mine.worker { continue }
+    for block in change.blocks_to_release { Console.print("free {block.start}..{block.end}") }
+    for block in change.blocks_to_fetch { Console.print("load {block.start}..{block.end}") }
+  }
+
+  // The old walk would still go on to 345.
+  walk = plan.walk(1, from: walk.position)
+  while walk.next() is some(pair) { Console.print("compare {pair.first} with {pair.second}") }
+  Console.print("worker 1 stops after {walk.position} pairs")
+}
+```
+
+A block is only released if no pair of the worker's whole walk reads it, and that includes the pairs that it has finished.
 
 ## How it works
 There's a block for each worker, and the blocks are set in a circle. A *difference cover* is a set of offsets in which every distance around the circle occurs, such as 0, 1 and 3 on a circle of 7. Worker w holds block w + offset for each offset, and compares one pair of blocks at each distance.
@@ -55,9 +100,11 @@ There's a block for each worker, and the blocks are set in a circle. A *differen
 
 At the start, loads are within half a percent of each other with 1,000 items to a block, and about 15% with 10. With one or two, the busiest worker can have 1.8 times the mean. With fewer items than workers it's worse, so use fewer workers.
 
-A lost worker's pairs go to the survivors a pair of blocks at a time. Each goes to one that has inherited less than its share, and if possible to one that has the blocks already. So a survivor can be a pair of blocks above its share, which matters with few workers: after one of 4 is lost, the busiest has half as many pairs again as the least busy.
+A lost worker's pairs go to the survivors a pair of blocks at a time. Each goes to one that has inherited less than its share, and if possible to one that has the blocks already. So a survivor can be a pair of blocks above its share, which matters with few workers: after one of 4 is lost, the busiest has half as many pairs again as the least busy. Only pairs that a worker got by a dropout, and has had ever since, count as inherited.
 
-A walk takes about 2 ns a pair, and `owner` well under a microsecond. Time and memory depend on the workers and the dropouts, and not on the item count:
+In a rebalance, the workers that gain pairs first take those whose blocks they have. Then they take turns to fetch whichever block brings them the most work. That keeps the fetched blocks few, but not always the fewest possible.
+
+A walk takes about 2 ns a pair, and `owner` well under a microsecond. Time and memory depend on the workers and the history, and not on the item count:
 
 | Workers | `Plan.new` | `pair_count` | The first `drop_out` |
 |-:|-:|-:|-:|
@@ -67,8 +114,29 @@ A walk takes about 2 ns a pair, and `owner` well under a microsecond. Time and m
 
 Those are for rulers. A searched cover takes up to 15 ms, and a perfect one can take 20 times as long as a ruler. Each dropout adds about 110 bytes for every worker in the plan, and makes the next one slower. Losing 100 of 1,000 workers takes 60 ms in all, but losing 1,000 of 10,000 takes 35 s and 1 GB, on each machine that has the plan.
 
+These are for one `rebalance` of a new plan with 2^32 - 1 items, with every position at 0. The memory is the whole program's peak, and slow/measure.stet repeats any row.
+
+| Workers | Reporting | Speeds | Time | Memory | Blocks at the start | Fetched by a worker that gains: mean, most |
+|-:|-:|-|-:|-:|-:|-:|
+| 8 | All | One at half speed | 0.03 ms | Under 1 MB | 4 | 1.0, 2 |
+| 100 | All | Within 50% of the mean | 0.4 ms | Under 1 MB | 12 | 5.0, 10 |
+| 1,000 | All | One at half speed | 6 ms | 1 MB | 39 | 1.6, 4 |
+| 1,000 | All | Within 5% | 12 ms | 3 MB | 39 | 3.6, 15 |
+| 1,000 | All | Within 50% | 60 ms | 18 MB | 39 | 16, 33 |
+| 1,000 | All | Half of them at 0 | 0.24 s | 70 MB | 39 | 29, 44 |
+| 1,000 | All | All but one at 0 | 0.19 s | 140 MB | 39 | 961, 961 |
+| 10,000 | All | One at half speed | 0.5 s | 16 MB | 122 | 1.5, 5 |
+| 10,000 | All | Within 5% | 2.3 s | 190 MB | 122 | 9.8, 32 |
+| 10,000 | All | Within 50% | 29 s | 1.7 GB | 122 | 56, 110 |
+| 100,000 | 100 | Within 50% | 0.6 s | 160 MB | 387 | 291, 584 |
+| 100,000 | All | One at half speed | 55 s | 460 MB | 387 | 1.5, 7 |
+| 1,000,000 | 10 | Within 50% | 0.3 s | 280 MB | 1,225 | 580, 846 |
+| 1,000,000 | 1,000 | One at half speed | 8 s | 220 MB | 1,225 | 35, 61 |
+
+Each report costs a `pair_count`, and each pair of blocks that moves costs about 280 bytes. A plan has workers² / 2 of those, so **with over 10,000 workers, rebalance just some of them,** or a large move will run out of memory. The slowest rebalance of 1,000 workers that was measured took 0.5 s, and undid another that had moved nearly everything. Each one can also cut a pair of blocks in two for every report, which makes later calls a little slower. With 1,000 workers and speeds within 50%, the thousandth takes 0.25 s, and the plan has then grown to some 430 MB.
+
 ## What's proved
-What's said of a plan holds for every plan that `Plan.new` returns, and after any dropouts.
+What's said of a plan holds for every plan that `Plan.new` returns, and after any mix of dropouts and rebalances.
 
 **Pairs**
 - Every pair of distinct items is in exactly one worker's walk, once, and `owner` names that worker. The walks have nothing else.
@@ -77,19 +145,26 @@ What's said of a plan holds for every plan that `Plan.new` returns, and after an
 **Blocks**
 - The blocks differ in size by at most one item, and `block_of` gives the one that has an item.
 - A worker's blocks have both items of every pair in its walk. They're listed in order, once each, and none is empty.
-- A worker starts with just the blocks of its rotated pattern. `offsets` gives that pattern in order, and it has at most √(1.5 × workers) + 2 offsets.
+- A worker starts with just the blocks of its rotated pattern, and always keeps those. `offsets` gives that pattern in order, and it has at most √(1.5 × workers) + 2 offsets.
 - A survivor holds another block only if a pair in its walk reads it. There's no other limit on those, and the last survivor may need them all.
 
 **Dropouts**
 - A dropout leaves every other worker's pairs where they were in its walk, and only adds to the end. The lost worker keeps just the pairs that it had finished.
-- Nobody loses a block. A worker that has dropped out gains no blocks or pairs, then or later.
+- Nobody loses a block in a dropout. A worker that has dropped out gains no blocks or pairs, then or later.
 - `drop_out` reports each heir once, in order, with exactly the number of pairs and the blocks that it gained. The other survivors' walks and blocks don't change.
 - `dropouts` lists the accepted dropouts in order, and `has_dropped_out` agrees with it. A refused one changes nothing.
+
+**Rebalances**
+- The reporting workers' unfinished pairs add up as before, and each is left with its exact share rounded down or up. Rounding up goes first to those that had more than their share, and then to the lowest numbers.
+- A walk only loses pairs from its end, or only gains them there. The pairs before a reported position stay where they were, and a worker that didn't report keeps the same walk and blocks.
+- A worker fetches a block only if a pair that it gained reads it.
+- `rebalance` lists each worker that changed once, in order, with exactly the number of pairs and the blocks that it gained or lost. The others' walks and blocks don't change.
+- `history` gets one entry for each accepted dropout or rebalance, with its arguments, and the reports in order of worker. `dropouts` is just the dropouts in it. A refused rebalance changes nothing.
 
 **Calls**
 - `Plan.new` refuses exactly the counts that are outside 0 to 2^32 - 1 items and 1 to 1,000,000 workers, before it starts on a plan.
 - `Plan.new` never panics or overflows for a worker count above 64 that isn't of the form q² + q + 1. It starts no search for those, and its loops over the ruler, the cover and the workers all end.
-- A call is refused only for a number that's out of range, an item paired with itself, a worker that has already dropped out, or a last worker that hasn't finished. Those are always refused, with a `Problem` that names a true reason and the number at fault.
+- A call is refused only for a number that's out of range, an item paired with itself, a worker that has already dropped out, a last worker that hasn't finished, a worker that reports twice, or reports with no speed above 0. Those are always refused, with a `Problem` that names a true reason and any number at fault.
 - Apart from `Plan.new`, every call in the table comes to an end with no panic or overflow, and so does a walk's `next`. So `drop_out` always finds heirs.
 
 The proofs take Stet's standard library as given, and say nothing about time or running out of memory. Your own release proves again the ones that your calls rely on, which takes about half a minute the first time. test/promises.stet shows how to build on them.
@@ -99,6 +174,8 @@ The proofs take Stet's standard library as given, and say nothing about time or 
 **Only tested:**
 - That `Plan.new` returns for the other worker counts, which search for a cover. All of those are tried: the tests take every count up to 10,000, every allowed one of the form q² + q + 1, and a million.
 - That refusing a count takes next to no time or memory.
-- That every count with a perfect cover gets it, that the searched and the perfect covers are the smallest possible, that loads are even, and that heirs are chosen as described above.
-- That a program which imports the package can be released. slow/importer.sh tries that for the example above, and tries the proofs for each method alone. `stet test --scripts` doesn't run it, so run it after a change.
-- That the same calls give the same plan, from one version to the next. The covers of the counts above are pinned, and so are the heirs of some dropouts for each count from 4 to 200. The compiler checks that `Plan.new` and `drop_out` read no clock, random source or other port.
+- That every count with a perfect cover gets it, that the searched and the perfect covers are the smallest possible, that loads are even, and that heirs are chosen as described above, including which pairs count as inherited.
+- That a rebalance fetches few blocks, and takes under a second for 1,000 workers.
+- That the three steps above have every pair compared once, however the workers' progress interleaves.
+- That a program which imports the package can be released. test/importer.sh proves and runs the rebalancing example in a project of its own. slow/importer.sh releases both examples, and tries the proofs for each method alone. `stet test --scripts` doesn't run that one, so run it after a change.
+- That the same calls give the same plan, whatever the order of the reports, and from one version to the next. The covers of the counts above are pinned, and so are the heirs of some dropouts for each count from 4 to 200, and a few mixes with rebalances. The compiler checks that `Plan.new`, `drop_out` and `rebalance` read no clock, random source or other port.
