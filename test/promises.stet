@@ -1,7 +1,9 @@
 // A caller that relies on what README.md calls proved. slow/importer.sh proves it in a project of
 // its own, where the package's proofs have to hold with less taken for granted.
 
-import allpairs { Block, Pair, Plan, Takeover, blocks_are_even, walks_have_only_real_pairs }
+import allpairs {
+  Block, Change, Pair, Plan, Report, Takeover, blocks_are_even, walks_have_only_real_pairs,
+}
 
 pub fn first_blocks(item_count: Int, worker_count: Int, worker: Int) -> List<Block> {
   claim if succeeds { result.size <= (3 * worker_count / 2).isqrt() + 2 }
@@ -105,4 +107,20 @@ pub fn lose(edit plan: Plan, worker: Int, finished: Int) -> List<Takeover> {
   }
 
   plan.drop_out(worker, finished)
+}
+
+pub fn even_out(edit plan: Plan, reports: [Report]) -> List<Change> {
+  claim never panics
+  claim terminates
+  claim succeeds == (old plan).can_rebalance(reports)
+  claim if fails { identical(plan, old plan) } else { plan.has_fair_shares(old plan, reports) }
+  claim every other in 0..plan.worker_count() {
+    reports.any(report => report.worker == other) or plan.has_same_share(old plan, other)
+  }
+
+  claim if succeeds {
+    every change in result { plan.has_changed(old plan, change) }
+  }
+
+  plan.rebalance(reports)
 }
