@@ -450,9 +450,6 @@ fn Plan.checked_loads(self, reports: [Report]) -> List<Load> fails Problem {
     invariant @are_loads_of(loads, reports[..at])
 
     if at > 0 and reports[at - 1].worker == report.worker {
-      prove reports[..at].count(each => each.worker == report.worker) >= 1
-      prove reports[at..].count(each => each.worker == report.worker) >= 1
-      prove reports == reports[..at] + reports[at..]
       fail Problem.repeated_worker(report.worker)
     }
 
@@ -481,8 +478,6 @@ fn goals_for(reports: [Report], loads: [Load], shares: [Int]) -> List<Goal> {
 
   var goals = List<Goal>()
   for at, report in reports {
-    invariant are_goals_for(goals, reports[..at], loads[..at], shares[..at])
-
     goals.push(Goal {
       worker: report.worker,
       before: report.position + loads[at].unfinished,
@@ -523,10 +518,6 @@ fn Plan.changes(
       every change in changes { change.worker < goals[later].worker }
     }
 
-    invariant every done in goals[..at] {
-      done.after == done.before or changes.any(change => change.worker == done.worker)
-    }
-
     if goal.after != goal.before { changes.push(@change(before, goal, old_extras[at])) }
   }
 
@@ -549,6 +540,8 @@ fn Plan.change(self, before: ProofOnly<Plan>, goal: Goal, old_extras: Set<Count>
     Change { worker, pairs_gained: goal.after - goal.before, blocks_to_fetch }
   } else {
     blocks_to_release = @difference(old_extras, extras)
+
+    // A loss is a gain with the two plans swapped.
     proof growth_is_described(self, before, worker, goal.before - goal.after, blocks_to_release)
     Change { worker, pairs_lost: goal.before - goal.after, blocks_to_release }
   }

@@ -121,9 +121,7 @@ fn find_heir(handovers: [Handover], pair: Pair) -> Count? {
   claim terminates
   claim result == latest_heir(handovers, pair)
 
-  for at, handover in reverse handovers {
-    invariant latest_heir(handovers, pair) == latest_heir(handovers[..at], pair)
-
+  for handover in reverse handovers {
     if handover.run.has(pair) { return handover.heir }
   }
 
@@ -165,7 +163,6 @@ pub fn Ledger.retire(
   for at, run in unfinished {
     invariant @is_reported_by(gains, before, worker)
     invariant every _, gain in gains { gain.pair_count <= pairs_in(unfinished[..at]).size }
-    invariant @only_moved_from(before, worker)
 
     // No run comes back to the lost worker.
     invariant @work(worker) == old finished and @shares[worker].has_dropped_out
@@ -181,7 +178,6 @@ pub fn Ledger.retire(
     @hand_over(run, heirs[at], edit gains.get_or_insert(heirs[at], Gain {}))
     proof handover_is_reported(before, earlier, self, worker, earlier_gains, gains, run, heirs[at])
     proof handover_is_accounted_for(earlier, self, unfinished[at..], heirs[at])
-    proof handover_moves_nothing_else(earlier, self, worker, run, heirs[at])
     proof moves_add_up(before, earlier, self, worker)
   }
 
@@ -246,11 +242,9 @@ pub fn Ledger.hand_out(edit self, handovers: [Handover]) {
 
     spec earlier = self
     var gain = Gain {}
-    prove waiting[at..][0] == handover.run and waiting[at..][1..] == waiting[at + 1..]
     @hand_over(handover.run, handover.heir, edit gain, is_inherited: false)
     proof handover_is_accounted_for(earlier, self, waiting[at..], handover.heir)
     proof handovers_add_up(before, earlier, self, handovers[..at], handover)
-    prove handovers[..at + 1] == handovers[..at] + [handover]
   }
 }
 

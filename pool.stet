@@ -59,7 +59,6 @@ pub fn Pool.first_offer(edit self) -> Size {
   claim @follows(old self) and @rooms == old @rooms
   claim result < @offers.size and @offers[result].size() > 0
 
-  prove @rooms.sum() > 0
   while @offers[@offers_used_up].size() == 0 {
     decreases @offers.size - @offers_used_up
 
@@ -96,8 +95,4 @@ pub proof fn full_rooms_use_up_the_pool(pool: Pool) {
   require every room in pool.rooms { room == 0 }
 
   claim shares_out(pool.handovers, pool.first_offers, pool.first_rooms)
-
-  prove pool.rooms.sum() == 0
-  prove every run in pool.offers { run.size() == 0 }
-  prove every pair: Pair { times_in(pool.offers, pair) == 0 }
 }

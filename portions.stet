@@ -70,9 +70,9 @@ fn round_up(edit portions: List<Int>, edit spare: Int, exact: [Portion], standin
 
   for at, portion in exact {
     invariant spare == max(old spare - exact[..at].count(each => each.standing == standing), 0)
-    invariant portions.sum() + spare == (old portions).sum() + old spare
+
+    // Once a portion has been passed over, no later one is rounded up.
     invariant is_rounded_up(portions, old portions, exact, standing, at, spare)
-    invariant old spare > 0 or portions == old portions
 
     if spare > 0 and portion.standing == standing {
       portions[at] += 1

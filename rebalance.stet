@@ -3,9 +3,7 @@
 part proofs/rebalance
 
 import ./blocks { Count }
-import ./ledger {
-  Handover, Ledger, cut_is_accounted_for, pairs_for, times_in, waiting_runs_can_be_recut,
-}
+import ./ledger { Handover, Ledger, cut_is_accounted_for, pairs_for, times_in }
 import ./pool { shares_out }
 import ./run { Run, pairs_in, sizes_add_up }
 import ./takers
@@ -26,6 +24,8 @@ pub fn resize(edit ledger: Ledger, goals: [Goal]) {
   var offers = List<Run>(), rooms = List.filled(ledger.shares.size, 0)
   for at, goal in goals {
     invariant ledger.is_sound_with(offers) and every run in offers { run.size() > 0 }
+
+    // The walks so far have been shortened, or have their rooms, and the others are untouched.
     invariant is_ready(ledger, first, goals[..at], rooms)
     invariant rooms.sum() - pairs_in(offers).size
       == goals[..at].sum(each => each.after - each.before)

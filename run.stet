@@ -71,8 +71,6 @@ pub fn locate(runs: [Run], count: Int) -> (Size, Int) {
 
   var left = count
   for at, run in runs {
-    invariant left >= 0 and pairs_in(runs[..at]).size + left == count
-
     if run.size() > left { return (at, left) }
     left -= run.size()
   }

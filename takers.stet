@@ -98,8 +98,6 @@ fn Chooser.take_turns(edit self, above: Int, down_to: Int) {
   claim @pool.follows(old @pool) and every room in @pool.rooms { room <= down_to }
 
   for worker in 0..@holdings.size {
-    invariant @pool.follows(old @pool) and every done in 0..worker { @pool.rooms[done] <= down_to }
-
     if @pool.rooms[worker] > above { @take_turn(worker, down_to) }
   }
 }
@@ -132,18 +130,9 @@ fn Chooser.take_turn(edit self, worker: Count, level: Int) {
     worth: List.filled(@links.size, 0),
   }
 
-  for block in replace(edit @holdings[worker], []) {
-    invariant @pool.follows(old @pool)
-      and turn.worker == worker
-      and turn.is_held.size == @links.size
-
-    @hold(edit turn, block)
-  }
+  for block in replace(edit @holdings[worker], []) { @hold(edit turn, block) }
 
   while @pool.rooms[worker] > level {
-    invariant @pool.follows(old @pool)
-      and turn.worker == worker
-      and turn.is_held.size == @links.size
     decreases turn.blocks_lacking() + @pool.rooms[worker]
 
     if turn.best_block() is some(block) {

@@ -43,10 +43,6 @@ proof fn leaving_is_accounted_for(before: Ledger, after: Ledger, lost: Count, wa
 
   claim after.is_sound_with(waiting) and after.only_moved_from(before, lost)
 
-  prove every worker in 0..after.shares.size {
-    worker == lost or after.work(worker) == before.work(worker)
-  }
-
   cut_is_accounted_for(before, after, lost, [], waiting)
 }
 
@@ -61,10 +57,6 @@ pub proof fn cut_is_accounted_for(
 
   claim after.is_sound_with(waiting + freed)
 
-  prove every pair: Pair {
-    if after.layout.has_pair(pair) { after.owner(pair) == before.owner(pair) }
-  }
-
   prove every worker in 0..after.shares.size {
     worker == loser or after.work(worker) == before.work(worker)
   }
@@ -75,22 +67,7 @@ pub proof fn cut_is_accounted_for(
     runs_list_each_pair_once(after.work(loser), pair)
     runs_list_each_pair_once(freed, pair)
     runs_list_each_pair_once(before.work(loser), pair)
-    prove times_in(after.work(loser), pair) + times_in(freed, pair)
-      == times_in(before.work(loser), pair)
-    prove times_in(waiting + freed, pair) == times_in(waiting, pair) + times_in(freed, pair)
-    prove before.accounts_for(worker, pair, waiting) and before.accounts_for(loser, pair, waiting)
   }
-
-  prove every worker in 0..after.shares.size {
-    every run in after.work(worker) {
-      after.layout.is_dealt(run.tile) and after.can_compare(worker, run.tile)
-    }
-  } by {
-    prove before.layout.is_dealt(run.tile) and before.can_compare(worker, run.tile)
-    if worker != loser { blocks_are_kept(before, after, worker, run.tile) }
-  }
-
-  prove every run in freed { after.layout.is_dealt(run.tile) }
 }
 
 proof fn shortening_is_a_cut(
@@ -175,22 +152,10 @@ proof fn owners_follow_the_record(before: Ledger, after: Ledger, run: Run, heir:
     slot = before.layout.slot_of(pair)
     if before.layout.tile(slot.worker, slot.distance) == run.tile {
       prove after.owner(pair) == (latest_heir(after.handovers[run.tile], pair) else slot.worker)
-      cases before.handovers.has(run.tile)
     } else {
       prove not run.has(pair)
     }
   }
-}
-
-// It doesn't matter how the waiting pairs are cut into runs, or ordered.
-pub proof fn waiting_runs_can_be_recut(ledger: Ledger, waiting: [Run], recut: [Run]) {
-  require ledger.is_sound_with(waiting)
-  require every pair: Pair { times_in(recut, pair) == times_in(waiting, pair) }
-  require every part in recut {
-    any run in waiting { run.tile == part.tile }
-  }
-
-  claim ledger.is_sound_with(recut)
 }
 
 proof fn handovers_add_up(
@@ -210,12 +175,7 @@ proof fn handovers_add_up(
   } by {
     prove before.has_grown_by(first, worker, pairs_for(worker, earlier))
     if worker == handover.heir {
-      prove pairs_for(worker, earlier + [handover])
-        == pairs_for(worker, earlier) + handover.run.size()
       prove after.pairs(worker) == before.pairs(worker) + handover.run.pairs()
-    } else {
-      prove pairs_for(worker, earlier + [handover]) == pairs_for(worker, earlier)
-      prove after.pairs(worker) == before.pairs(worker)
     }
   }
 }
@@ -272,18 +232,6 @@ proof fn pair_follows_its_run(
 
   prove after.work(worker)
     == if worker == heir { before.work(worker) + [run] } else { before.work(worker) }
-}
-
-proof fn handover_moves_nothing_else(
-  before: Ledger,
-  after: Ledger,
-  lost: Count,
-  run: Run,
-  heir: Count,
-) {
-  require after.is_after_handover(before, run, heir)
-
-  claim after.only_moved_from(before, lost)
 }
 
 proof fn blocks_are_kept(before: Ledger, after: Ledger, worker: Count, tile: Tile) {

@@ -71,12 +71,6 @@ proof fn rounding_is_fair(loads: [Load], exact: [Portion], portions: [Int]) {
   }
 
   claim is_fair(loads, portions)
-
-  prove every at, load in loads {
-    surplus(portions[at], load.speed, total, total_speed)
-      == surplus(exact[at].whole, load.speed, total, total_speed)
-        + if portions[at] > exact[at].whole { total_speed } else { 0 }
-  }
 }
 
 proof fn speeds_fit(loads: [Load]) {

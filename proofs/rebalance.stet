@@ -35,8 +35,6 @@ proof fn goal_is_untouched(ledger: Ledger, first: Ledger, goals: [Goal], at: Siz
   claim identical(ledger.shares[worker], first.shares[worker])
   claim ledger.pairs(worker) == first.pairs(worker)
     and ledger.pairs(worker).size == goals[at].before
-
-  prove not goals[..at].any(goal => goal.worker == worker)
 }
 
 proof fn one_more_is_ready(
@@ -60,11 +58,7 @@ proof fn one_more_is_ready(
 
   claim is_ready(after, first, goals[..at + 1], rooms)
 
-  prove goals[..at + 1] == goals[..at] + [goals[at]]
-  prove every goal in goals[..at] { is_ready_for(after, first, goal, rooms) } by {
-    prove goal.worker != goals[at].worker and is_ready_for(before, first, goal, earlier_rooms)
-    prove after.pairs(goal.worker) == before.pairs(goal.worker)
-  }
+  prove every goal in goals[..at] { is_ready_for(after, first, goal, rooms) }
 }
 
 proof fn handovers_are_allowed(
@@ -90,8 +84,6 @@ proof fn handovers_are_allowed(
   prove every pair: Pair {
     times_in(runs, pair) == handovers.count(each => each.run.has(pair))
   }
-
-  waiting_runs_can_be_recut(ledger, offers, runs)
 }
 
 proof fn full_rooms_meet_the_goals(
@@ -107,14 +99,5 @@ proof fn full_rooms_meet_the_goals(
 
   claim meets_goals(after, first, goals)
 
-  prove every worker, room in rooms { after.has_grown_by(ready, worker, room) }
-  prove every goal in goals { meets(after, first, goal) } by {
-    prove is_ready_for(ready, first, goal, rooms)
-    prove after.has_grown_by(ready, goal.worker, rooms[goal.worker])
-    if goal.after < goal.before {
-      prove after.pairs(goal.worker) == ready.pairs(goal.worker)
-    } else {
-      prove ready.pairs(goal.worker) == first.pairs(goal.worker)
-    }
-  }
+  prove every goal in goals { meets(after, first, goal) }
 }

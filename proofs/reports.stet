@@ -112,10 +112,6 @@ proof fn same_workers_survive(before: Ledger, after: Ledger, goals: [Goal]) {
 
   claim after.shares.count(share => share.has_dropped_out)
     == before.shares.count(share => share.has_dropped_out)
-
-  prove every worker, share in after.shares {
-    share.has_dropped_out == before.shares[worker].has_dropped_out
-  }
 }
 
 proof fn shares_are_fair(
@@ -151,10 +147,7 @@ proof fn order_changes_no_share(before: Plan, after: Plan, reports: [Report], or
 
   claim after.has_fair_shares(before, reports)
 
-  permutation_sum(ordered, reports, report => before.unfinished(report))
-  permutation_sum(ordered, reports, report => after.unfinished(report))
   permutation_sum(ordered, reports, report => report.speed)
-  prove every report in reports { ordered.has(report) }
 }
 
 proof fn only_reporters_change(
@@ -171,11 +164,6 @@ proof fn only_reporters_change(
     after.has_same_share(before, worker)
       or (reports.any(report => report.worker == worker)
         and any goal in goals { goal.worker == worker and goal.after != goal.before })
-  } by {
-    if not goals.any(goal => goal.worker == worker and goal.after != goal.before) {
-      prove identical(after.ledger.shares[worker], before.ledger.shares[worker])
-      prove after.pairs(worker) == before.pairs(worker)
-    }
   }
 }
 
@@ -207,7 +195,6 @@ proof fn growth_is_described(
 
   claim larger.has_added(smaller, worker, pair_count, added)
 
-  prove larger.lists_difference(added, many, few)
   prove every item in 0..larger.item_count() {
     Int(larger.holds(worker, item))
       == Int(smaller.holds(worker, item)) + Int(added.any(block => block.has(item)))
