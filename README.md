@@ -177,5 +177,5 @@ The proofs take Stet's standard library as given, and say nothing about time or 
 - That every count with a perfect cover gets it, that the searched and the perfect covers are the smallest possible, that loads are even, and that heirs are chosen as described above, including which pairs count as inherited.
 - That a rebalance fetches few blocks, and takes under a second for 1,000 workers.
 - That the three steps above have every pair compared once, however the workers' progress interleaves.
-- That a program which imports the package can be released. test/importer.sh proves and runs the rebalancing example in a project of its own. slow/importer.sh releases both examples, and tries the proofs for each method alone. `stet test --scripts` doesn't run that one, so run it after a change.
+- That a program which imports the package can be released. test/importer.sh proves and runs both examples in a project of its own. slow/importer.sh releases them, and tries the proofs for each method alone. `stet test --scripts` doesn't run that one, so run it after a change.
 - That the same calls give the same plan, whatever the order of the reports, and from one version to the next. The covers of the counts above are pinned, and so are the heirs of some dropouts for each count from 4 to 200, and a few mixes with rebalances. The compiler checks that `Plan.new`, `drop_out` and `rebalance` read no clock, random source or other port.
