@@ -102,8 +102,13 @@ fn holders_of(ledger: Ledger, blocks: [Count]) -> Map<Count, Set<Count>> {
 
   var holders = Map.of(blocks, block => (block, Set.of(ledger.layout.holders_of(block))))
   for worker, share in ledger.shares {
+    // The prover only finds this by its longer search.
+    invariant heirs.are_workers(holders, ledger.shares.size)
+
     if share.has_dropped_out { continue }
     for block in share.extra_blocks {
+      invariant heirs.are_workers(holders, ledger.shares.size)
+
       if edit holders.get(block) is some(workers) { workers.add(worker) }
     }
   }
