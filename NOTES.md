@@ -1,7 +1,7 @@
 # Notes
 
 ## Open questions about the spec
-None.
+- Should a rebalance that would use up the machine's memory be refused? It takes about 280 bytes for each pair of blocks that moves, so 1.7 GB for 10,000 workers whose speeds vary by 50%, and a hundred times that for 100,000. The ticket gives no limit, so there's none, and README.md warns of it.
 
 ## Rules that must always hold
 1. Every pair of distinct items is in exactly one worker's walk, once, and `owner` names that worker. This stays so after any mix of dropouts and rebalances.

@@ -133,7 +133,7 @@ These are for one `rebalance` of a new plan with 2^32 - 1 items, with every posi
 | 1,000,000 | 10 | Within 50% | 0.3 s | 280 MB | 1,225 | 580, 846 |
 | 1,000,000 | 1,000 | One at half speed | 8 s | 220 MB | 1,225 | 35, 61 |
 
-Each report costs a `pair_count`, and each pair of blocks that moves costs about 280 bytes. A plan has workers² / 2 of those, so **with over 10,000 workers, rebalance just some of them,** or a large move will run out of memory. The slowest rebalance of 1,000 workers that was measured took 0.5 s, and undid another that had moved nearly everything. Each one can also cut a pair of blocks in two for every report, which makes later calls a little slower. With 1,000 workers and speeds within 50%, the thousandth takes 0.25 s, and the plan has then grown to some 430 MB.
+Each report costs a `pair_count`, and each pair of blocks that moves costs about 280 bytes. A plan has workers² / 2 of those, so **with over 10,000 workers, rebalance just some of them,** or a large move will run out of memory. The slowest rebalance of 1,000 workers that was measured took 0.5 s, and moved most of the pairs for a second time. Each one can also cut a pair of blocks in two for every report, which makes later calls a little slower. With 1,000 workers and speeds within 50%, the thousandth takes 0.25 s, and the plan has then grown to some 430 MB.
 
 ## What's proved
 What's said of a plan holds for every plan that `Plan.new` returns, and after any mix of dropouts and rebalances.
