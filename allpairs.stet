@@ -11,7 +11,7 @@ import ./blocks { max_count }
 import ./dropout
 import ./layout { Layout, max_worker_count }
 import ./ledger {
-  Gain, Ledger, first_walks_grow, only_heirs_change, others_keep_their_work, someone_else_survives,
+  Gain, Ledger, first_walks_grow, only_heirs_change, others_keep_their_work,
   walk_has_just_the_owned_pairs, walk_reads_every_extra_block, walk_reads_only_held_blocks,
   walks_fit_in_an_int,
 }
@@ -73,7 +73,6 @@ pub type Plan {
   }
   claim @dropouts
     == @history.filter_map(event => if event is :dropout(lost) { some(lost) } else { none })
-  claim @dropouts.size == @ledger.shares.count(share => share.has_dropped_out)
   claim every worker, share in @ledger.shares {
     share.has_dropped_out == @dropouts.any(dropout => dropout.worker == worker)
   }
@@ -149,7 +148,7 @@ pub fn Plan.blocks(self, worker: Int) -> List<Block> fails Problem {
   }
 
   // Beyond its pattern, a survivor holds no block that its walk doesn't read.
-  claim if succeeds and not @dropouts.any(dropout => dropout.worker == worker) {
+  claim if succeeds and not @is_out(worker) {
     every block in result {
       @is_dealt(worker, block.start)
         or any pair in @pairs(worker) { block.has(pair.first) or block.has(pair.second) }
@@ -239,7 +238,7 @@ pub fn Plan.has_dropped_out(self, worker: Int) -> Bool fails Problem {
   claim never panics
   claim terminates
   claim if 0 <= worker < @worker_count() { succeeds } else { fails :no_such_worker(worker) }
-  claim if succeeds { result == @dropouts.any(dropout => dropout.worker == worker) }
+  claim if succeeds { result == @is_out(worker) }
 
   @ledger.shares[@checked_worker(worker)].has_dropped_out
 }
@@ -258,9 +257,9 @@ pub fn Plan.drop_out(edit self, worker: Int, finished: Int = 0) -> List<Takeover
   claim if fails problem {
     match problem {
       :no_such_worker(named) => named == worker and not 0 <= worker < @worker_count()
-      :already_dropped_out(named) => named == worker and @dropouts.any(gone => gone.worker == named)
+      :already_dropped_out(named) => named == worker and @is_out(worker)
       :bad_position(named) => named == finished and not 0 <= finished <= @pairs(worker).size
-      :no_survivor => @dropouts.size == @worker_count() - 1 and finished < @pairs(worker).size
+      :no_survivor => @is_last_survivor(worker) and finished < @pairs(worker).size
       else => false
     }
   }
@@ -277,20 +276,22 @@ pub fn Plan.drop_out(edit self, worker: Int, finished: Int = 0) -> List<Takeover
     other == worker or (old self).pairs(other).is_prefix_of(@pairs(other))
   }
 
-  // Nobody loses a block, and those who have dropped out gain neither blocks nor pairs.
+  // Nobody loses a block, and those who are out gain neither blocks nor pairs.
   claim every other in 0..@worker_count() {
     every item in 0..@item_count() {
       if (old self).holds(other, item) { @holds(other, item) }
     }
   }
 
-  claim every gone in @dropouts {
+  claim every other in 0..@worker_count() {
     every item in 0..@item_count() {
-      @holds(gone.worker, item) == (old self).holds(gone.worker, item)
+      if @is_out(other) { @holds(other, item) == (old self).holds(other, item) }
     }
   }
 
-  claim every gone in old @dropouts { @pairs(gone.worker) == (old self).pairs(gone.worker) }
+  claim every other in 0..@worker_count() {
+    if (old self).is_out(other) { @pairs(other) == (old self).pairs(other) }
+  }
 
   // The report has each heir once, says exactly what it gained, and leaves out nobody who changed.
   claim if succeeds {
@@ -312,10 +313,8 @@ pub fn Plan.drop_out(edit self, worker: Int, finished: Int = 0) -> List<Takeover
   if @has_dropped_out(worker) { fail Problem.already_dropped_out(worker) }
   pair_count = @pair_count(worker)
   if not 0 <= finished <= pair_count { fail Problem.bad_position(finished) }
-  is_last = @dropouts.size == @worker_count() - 1
-  if is_last and finished < pair_count { fail Problem.no_survivor }
+  if finished < pair_count and not @ledger.has_other_survivor(worker) { fail Problem.no_survivor }
 
-  proof if not is_last { someone_else_survives(@ledger, worker) }
   spec before = @ledger
   gains = dropout.reassign(edit @ledger, worker, finished)
   proof others_keep_their_work(before, @ledger, worker)
@@ -607,6 +606,14 @@ pub spec fn Plan.holds(self, worker: Int, item: Int) -> Bool {
     and @ledger.holds(worker, @ledger.layout.blocks.block_of(item))
 }
 
+pub spec fn Plan.is_out(self, worker: Int) -> Bool {
+  @dropouts.any(dropout => dropout.worker == worker)
+}
+
+pub spec fn Plan.is_last_survivor(self, worker: Int) -> Bool {
+  every other in 0..@worker_count() { @is_out(other) == (other != worker) }
+}
+
 // Whether an item is in one of the blocks that the pattern gives to a worker.
 pub spec fn Plan.is_dealt(self, worker: Int, item: Int) -> Bool {
   0 <= item < @item_count()
@@ -642,7 +649,7 @@ pub spec fn Plan.is_only_owner(self, owner: Int, pair: Pair) -> Bool {
 pub spec fn Plan.has_taken_over(self, before: Plan, takeover: Takeover) -> Bool {
   heir = takeover.worker
   0 <= heir < @worker_count()
-    and not @dropouts.any(dropout => dropout.worker == heir)
+    and not @is_out(heir)
     and takeover.pair_count > 0
     and @pairs(heir).size == before.pairs(heir).size + takeover.pair_count
     and @is_block_list(takeover.extra_blocks)
@@ -667,12 +674,12 @@ spec fn Plan.describes(self, takeover: Takeover, gain: Gain) -> Bool {
     }
 }
 
-// A worker can drop out once, at any point of its walk, but the last one only at the end.
+// A survivor can drop out at any point of its walk, but the last one only at the end.
 pub spec fn Plan.can_drop_out(self, worker: Int, finished: Int) -> Bool {
   0 <= worker < @worker_count()
-    and not @dropouts.any(dropout => dropout.worker == worker)
+    and not @is_out(worker)
     and 0 <= finished <= @pairs(worker).size
-    and (@dropouts.size != @worker_count() - 1 or finished == @pairs(worker).size)
+    and (not @is_last_survivor(worker) or finished == @pairs(worker).size)
 }
 
 // A rebalance needs good reports from different workers, and a speed above 0.
@@ -684,7 +691,7 @@ pub spec fn Plan.can_rebalance(self, reports: [Report]) -> Bool {
 
 pub spec fn Plan.is_good(self, report: Report) -> Bool {
   0 <= report.worker < @worker_count()
-    and not @dropouts.any(dropout => dropout.worker == report.worker)
+    and not @is_out(report.worker)
     and 0 <= report.position <= @pairs(report.worker).size
     and 0 <= report.speed < 1 << 32
 }
@@ -695,9 +702,7 @@ pub spec fn Plan.is_fault_of(self, reports: [Report], problem: Problem) -> Bool 
     :no_such_worker(named) => {
       reports.any(report => report.worker == named) and not 0 <= named < @worker_count()
     }
-    :already_dropped_out(named) => {
-      reports.any(report => report.worker == named) and @dropouts.any(gone => gone.worker == named)
-    }
+    :already_dropped_out(named) => reports.any(report => report.worker == named) and @is_out(named)
     :repeated_worker(named) => reports.count(report => report.worker == named) > 1
     :bad_position(named) => {
       any report in reports {
@@ -753,7 +758,7 @@ pub spec fn Plan.is_rounded_fairly(
 
 // Whether a worker has only gained, or only lost, and exactly what a change says.
 pub spec fn Plan.has_changed(self, before: Plan, change: Change) -> Bool {
-  not @dropouts.any(gone => gone.worker == change.worker)
+  not @is_out(change.worker)
     and if change.pairs_gained > 0 {
       @has_added(before, change.worker, change.pairs_gained, change.blocks_to_fetch)
         and change.pairs_lost == 0

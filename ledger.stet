@@ -108,6 +108,17 @@ pub fn Ledger.holds(self, worker: Count, block: Count) -> Bool {
   @layout.holds(worker, block) or @shares[worker].extra_blocks.has(block)
 }
 
+pub fn Ledger.has_other_survivor(self, worker: Count) -> Bool {
+  claim never panics
+  claim result == @has_survivor_besides(worker)
+
+  for other, share in @shares {
+    if other != worker and not share.has_dropped_out { return true }
+  }
+
+  false
+}
+
 pub fn Ledger.owner(self, pair: Pair) -> Count {
   require @layout.has_pair(pair)
 

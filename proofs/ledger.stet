@@ -461,13 +461,6 @@ pub proof fn work_reads_held_blocks(ledger: Ledger, worker: Count, run: Run) {
   prove run.tile.has(pair) and ledger.holds_items(worker, pair)
 }
 
-pub proof fn someone_else_survives(ledger: Ledger, lost: Count) {
-  require lost < ledger.shares.size, not ledger.shares[lost].has_dropped_out
-  require ledger.shares.count(share => share.has_dropped_out) != ledger.shares.size - 1
-
-  claim ledger.has_survivor_besides(lost)
-}
-
 pub proof fn first_walks_grow(ledger: Ledger, fewer: Count, more: Count) {
   require fewer <= more <= ledger.shares.size
   decreases more

@@ -109,9 +109,6 @@ proof fn same_workers_survive(before: Ledger, after: Ledger, goals: [Goal]) {
   claim every worker, share in after.shares {
     share.has_dropped_out == before.shares[worker].has_dropped_out
   }
-
-  claim after.shares.count(share => share.has_dropped_out)
-    == before.shares.count(share => share.has_dropped_out)
 }
 
 proof fn shares_are_fair(

@@ -86,9 +86,7 @@ pub fn owner_of(plan: Plan, pair: Pair) -> Int {
 pub fn is_working(plan: Plan, worker: Int) -> Bool {
   claim never panics
   claim terminates
-  claim if succeeds {
-    result == plan.dropouts.all(dropout => dropout.worker != worker)
-  }
+  claim if succeeds { result == not plan.is_out(worker) }
 
   not plan.has_dropped_out(worker)
 }
