@@ -1,4 +1,4 @@
-// Keeps track of who has which pairs and blocks, as workers drop out and are rebalanced.
+// Keeps track of who has which pairs and blocks, as workers drop out, come back and are rebalanced.
 //
 // Only the differences from the layout are stored, since all of the tiles together would take
 // memory in proportion to the square of the worker count.
@@ -17,8 +17,9 @@ pub type Ledger {
   pub readonly shares: List<Share>,  // One for each worker.
   // What has been handed over from each tile, oldest first.
   handovers: Map<Tile, List<Handover>>,
-  // For a worker that a rebalance has changed, which of its stored runs weren't inherited. Those
-  // past the end of the list were. This is kept out of Share, so that other plans don't pay for it.
+  // For a worker that has come back, or that a rebalance has changed, which of its stored runs
+  // weren't inherited. Those past the end of the list were. This is kept out of Share, so that
+  // other plans don't pay for it.
   uninherited: Map<Count, List<Bool>> = Map(),
 }
   claim @shares.size == @layout.worker_count()
@@ -26,11 +27,15 @@ pub type Ledger {
     every block in share.extra_blocks { block < @shares.size and not @layout.holds(worker, block) }
   }
   claim every share in @shares { share.tiles_cut <= @layout.tiles_per_worker() }
+  claim every share in @shares {
+    every run in share.runs { run.size() > 0 }
+  }
   claim every share in @shares { share.has_dropped_out or needs_its_blocks(share, @layout) }
 
 pub data Share {
   has_dropped_out: Bool = false,
-  // How many of its own tiles, counted from the last, it has lost in whole or in part.
+  // How many of its own tiles, counted from the last, it has lost in whole or in part. A dropout
+  // leaves this as it was, and after a return they all count as cut.
   tiles_cut: u32 = 0,
   // For a survivor, the runs that come after its uncut tiles. For a worker that has dropped out,
   // the runs that it had finished.
@@ -153,7 +158,7 @@ pub fn Ledger.retire(
     heir < @shares.size and heir != worker and not @shares[heir].has_dropped_out
   }
 
-  proved require @is_sound(), every run in unfinished { run.size() > 0 }
+  proved require @is_sound(), every run in finished + unfinished { run.size() > 0 }
   proved require pairs_in(finished) + pairs_in(unfinished) == pairs_in(@work(worker))
   proved require every part in finished + unfinished {
     any run in @work(worker) { run.tile == part.tile }
@@ -193,6 +198,33 @@ pub fn Ledger.retire(
   }
 
   gains
+}
+
+// Makes a worker a survivor again, with the runs that it had finished, and with only the extra
+// blocks that those read.
+pub fn Ledger.restore(edit self, worker: Count) {
+  require worker < @shares.size and @shares[worker].has_dropped_out
+  proved require @is_sound()
+
+  claim never panics
+  claim terminates
+  claim @is_sound() and @is_after_cut(old self, worker, [])
+  claim not @shares[worker].has_dropped_out
+  claim every block in @shares[worker].extra_blocks {
+    (old @shares)[worker].extra_blocks.has(block)
+  }
+
+  // Its finished runs begin with the uncut tiles that had any pairs, and go on to its stored runs.
+  own_count = @layout.runs(worker, @uncut_tiles(worker)).count(run => run.size() > 0)
+  edit uninherited = @uninherited.get_or_insert(worker, [])
+  uninherited = List.filled(own_count, true) + uninherited
+  uninherited.truncate(@shares[worker].runs.size)
+
+  needed = @layout.blocks_needed_by(@shares[worker].runs)
+  edit share = @shares[worker]
+  share.has_dropped_out = false
+  share.tiles_cut = u32(@layout.tiles_per_worker())
+  share.extra_blocks.retain(block => needed.has(block))
 }
 
 // Leaves a survivor with the first pairs of its walk, and with only the extra blocks that those

@@ -58,3 +58,36 @@ test "only pairs that came by a dropout, and have stayed, are inherited" {
   move(edit ledger, from: 0, length: 50, to: 3)
   expect ledger.inherited_pair_count(0) == 0 and ledger.inherited_pair_count(3) == 0
 }
+
+fn leave(edit ledger: Ledger, worker: Count, length: Int, heir: Count) {
+  (finished, unfinished) = split(ledger.runs(worker), length)
+  _ = ledger.retire(worker, finished, unfinished, unfinished.map(_ => heir))
+}
+
+test "a worker is restored with its finished runs, and just the extra blocks that they read" {
+  var ledger = Ledger.new(Layout.new(70, 7))
+  leave(edit ledger, 2, length: 0, heir: 0)
+  leave(edit ledger, 0, length: 350, heir: 1)
+  finished = ledger.runs(0)
+  expect ledger.blocks(0).sorted() == [0, 1, 2, 3, 5]
+
+  ledger.restore(0)
+  expect ledger.runs(0) == finished and ledger.blocks(0).sorted() == [0, 1, 2, 3]
+}
+
+test "a restored worker's finished pairs are inherited only if they were before" {
+  // Worker 0 has 345 pairs of its own, 150 from a rebalance, and then 200 from a dropout.
+  var ledger = Ledger.new(Layout.new(70, 7))
+  move(edit ledger, from: 1, length: 195, to: 0)
+  leave(edit ledger, 2, length: 145, heir: 0)
+
+  length = each(0, 50, 345, 400, 495, 525, 695)
+  for _ in 0..2 {
+    leave(edit ledger, 0, length, heir: 3)
+    ledger.restore(0)
+    expect ledger.inherited_pair_count(0) == max(length - 495, 0)
+  }
+
+  leave(edit ledger, 4, length: 300, heir: 0)
+  expect ledger.inherited_pair_count(0) == max(length - 495, 0) + 45
+}
