@@ -55,8 +55,9 @@ pub data Change {
   blocks_to_release: List<Block> = [],
 }
 
-// An accepted call of `drop_out` or `rebalance`. The reports are in order of worker.
-pub type Event = dropout(Dropout) | rebalance(List<Report>)
+// An accepted call of `drop_out`, `rebalance` or `bring_back`. The reports are in order of worker,
+// and a comeback has the worker's number.
+pub type Event = dropout(Dropout) | rebalance(List<Report>) | comeback(Int)
 
 // Says who holds which items, and who compares which pairs. It depends only on the calls that made
 // it, so each machine can work out its own copy. `uses nothing` keeps clocks and chance out of
@@ -65,6 +66,7 @@ pub type Plan {
   ledger: Ledger,
   // To rebuild this plan, make a new one with the same counts and repeat these in order.
   pub readonly history: List<Event> = [],
+  // Every accepted dropout, in order, even if the worker has come back since.
   pub readonly dropouts: List<Dropout> = [],
 }
   claim @ledger.is_sound()
@@ -74,7 +76,7 @@ pub type Plan {
   claim @dropouts
     == @history.filter_map(event => if event is :dropout(lost) { some(lost) } else { none })
   claim every worker, share in @ledger.shares {
-    share.has_dropped_out == @dropouts.any(dropout => dropout.worker == worker)
+    share.has_dropped_out == is_out_after(@history, worker)
   }
 
 pub fn Plan.new(item_count: Int, worker_count: Int) -> Plan fails Problem uses nothing {
@@ -234,6 +236,7 @@ pub fn Plan.owner(self, a: Int, b: Int) -> Int fails Problem {
   @ledger.owner(pair)
 }
 
+// Whether a worker has dropped out, and hasn't come back since.
 pub fn Plan.has_dropped_out(self, worker: Int) -> Bool fails Problem {
   claim never panics
   claim terminates
@@ -353,6 +356,57 @@ fn Plan.report(self, gains: Map<Count, Gain>) -> List<Takeover> {
   }
 
   takeovers
+}
+
+// Makes a worker that has dropped out a survivor again, and returns the blocks that it now has to
+// hold, in order. Its walk is just the pairs that it had finished, until a rebalance or a dropout
+// gives it more.
+//
+// A Walk from before its dropout still has pairs that are now somebody else's. So it has to make a
+// new one, from the position that the dropout gave as `finished`.
+pub fn Plan.bring_back(edit self, worker: Int) -> List<Block> fails Problem uses nothing {
+  claim never panics
+  claim terminates
+  claim if not 0 <= worker < @worker_count() {
+    fails :no_such_worker(worker)
+  } else if not (old self).is_out(worker) {
+    fails :not_dropped_out(worker)
+  } else {
+    succeeds
+  }
+
+  claim if fails { identical(self, old self) }
+  claim @item_count() == (old self).item_count() and @worker_count() == (old self).worker_count()
+  claim every offset: Int { @has_offset(offset) == (old self).has_offset(offset) }
+  claim @dropouts == old @dropouts
+  claim if succeeds { @history == old @history + [Event.comeback(worker)] }
+  claim every other in 0..@worker_count() {
+    @is_out(other) == (other != worker and (old self).is_out(other))
+  }
+
+  // No pair moves, no other worker changes, and this one gains no block.
+  claim @pairs(worker) == (old self).pairs(worker)
+  claim every other in 0..@worker_count() { other == worker or @has_same_share(old self, other) }
+  claim every item in 0..@item_count() {
+    if @holds(worker, item) { (old self).holds(worker, item) }
+  }
+
+  // The result is what it holds, and is enough for its walk.
+  claim if succeeds { @is_block_list(result) }
+  claim if succeeds {
+    every item in 0..@item_count() { result.any(block => block.has(item)) == @holds(worker, item) }
+  }
+
+  claim if succeeds {
+    every pair in @pairs(worker) {
+      result.any(block => block.has(pair.first)) and result.any(block => block.has(pair.second))
+    }
+  }
+
+  if not @has_dropped_out(worker) { fail Problem.not_dropped_out(worker) }
+  @ledger.restore(worker)
+  @history.push(:comeback(worker))
+  @blocks(worker)
 }
 
 // Shares the reporting workers' unfinished pairs among them in proportion to their speeds, and
@@ -606,8 +660,16 @@ pub spec fn Plan.holds(self, worker: Int, item: Int) -> Bool {
     and @ledger.holds(worker, @ledger.layout.blocks.block_of(item))
 }
 
-pub spec fn Plan.is_out(self, worker: Int) -> Bool {
-  @dropouts.any(dropout => dropout.worker == worker)
+pub spec fn Plan.is_out(self, worker: Int) -> Bool { is_out_after(@history, worker) }
+
+// Whether a worker has a dropout with no comeback after it.
+pub spec fn is_out_after(history: [Event], worker: Int) -> Bool {
+  last = history.last() else return false
+  match last {
+    :dropout(lost) if lost.worker == worker => true
+    :comeback(back) if back == worker => false
+    else => is_out_after(history[..history.size - 1], worker)
+  }
 }
 
 pub spec fn Plan.is_last_survivor(self, worker: Int) -> Bool {

@@ -16,6 +16,7 @@ pub type Problem =
   | repeated_worker(Int)
   | bad_speed(Int)
   | no_speed
+  | not_dropped_out(Int)
 
 Problem is Shown {
   fn text(self) -> Text {
@@ -33,6 +34,7 @@ Problem is Shown {
       :repeated_worker(worker) => "worker {worker} has more than one report"
       :bad_speed(speed) => "a speed has to be from 0 to {max_speed}, but is {speed}"
       :no_speed => "no worker has reported a speed above 0"
+      :not_dropped_out(worker) => "worker {worker} isn't dropped out"
     }
   }
 }

@@ -12,4 +12,5 @@ test message {
   :repeated_worker(4)     => "worker 4 has more than one report"
   :bad_speed(-1)          => "a speed has to be from 0 to 4294967295, but is -1"
   :no_speed               => "no worker has reported a speed above 0"
+  :not_dropped_out(3)     => "worker 3 isn't dropped out"
 }

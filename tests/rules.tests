@@ -53,6 +53,7 @@ pub fn repeated(plan: Plan) -> Plan {
     match event {
       :dropout(lost) => { _ = rebuilt.drop_out(lost.worker, lost.finished) }
       :rebalance(given) => { _ = rebuilt.rebalance(given) }
+      :comeback(worker) => { _ = rebuilt.bring_back(worker) }
     }
   }
 

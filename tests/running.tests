@@ -41,6 +41,7 @@ fn Worker.repeat(edit self, event: Event) {
 
       if reports.any(report => report.worker == @id) { @promise = none }
     }
+    :comeback(id) => { _ = @plan.bring_back(id) }
   }
 
   @walk = @plan.walk(@id, from: @walk.position)
