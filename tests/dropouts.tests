@@ -66,6 +66,25 @@ test "dropouts in any order" (items: ItemCount, workers: WorkerCount, losses: Li
   expect_same(rebuilt, plan)
 }
 
+test "the same holds when they come back" (
+  items: ItemCount,
+  workers: WorkerCount,
+  losses: List<Loss>,
+) {
+  var plan = Plan.new(items, workers), survivor_count = Int(workers)
+  for loss in losses {
+    worker = Int(loss.pick) % workers
+    if plan.has_dropped_out(worker) {
+      _ = plan.bring_back(worker)
+      survivor_count += 1
+    } else {
+      progress = if survivor_count == 1 { 100 } else { loss.progress }
+      expect_clean_dropout(edit plan, worker, plan.pair_count(worker) * progress / 100)
+      survivor_count -= 1
+    }
+  }
+}
+
 test "the last survivor ends up with every pair and every block" {
   var plan = Plan.new(30, 13)
   for lost in 1..13 { expect_clean_dropout(edit plan, lost, 0) }

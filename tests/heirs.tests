@@ -72,21 +72,52 @@ test "the same holds for each kind of cover, down to the last worker" {
   }
 }
 
+fn rebalance_at_random(
+  edit plan: Plan,
+  edit by_dropout: Set<Pair>,
+  survivors: [Int],
+  edit rng: random.Rng,
+) {
+  before = copy plan
+  reports = survivors.map(worker => Report { worker, position: 0, speed: 1 + rng.below(4) })
+  for change in plan.rebalance(reports) {
+    kept = plan.pair_count(change.worker) - change.pairs_gained
+    for pair in before.walk(change.worker, from: kept) { by_dropout.swap_remove(pair) }
+  }
+}
+
 test "after rebalances, only pairs that came by a dropout and stayed count as inherited" {
   workers = each(4, 7, 12, 20)
   var plan = Plan.new(3 * workers + 2, workers), by_dropout = Set<Pair>()
   var survivors = List.filled_by(workers, worker => worker), rng = random.new(each(1..=6))
   while survivors.size > 1 {
     for _ in 0..rng.below(3) {
-      before = copy plan
-      reports = survivors.map(worker => Report { worker, position: 0, speed: 1 + rng.below(4) })
-      for change in plan.rebalance(reports) {
-        kept = plan.pair_count(change.worker) - change.pairs_gained
-        for pair in before.walk(change.worker, from: kept) { by_dropout.swap_remove(pair) }
-      }
+      rebalance_at_random(edit plan, edit by_dropout, survivors, edit rng)
     }
 
     lost = survivors.remove(rng.below(survivors.size))
     expect_good_heirs(edit plan, edit by_dropout, lost, plan.pair_count(lost) / 4)
+  }
+}
+
+// With fewer items than workers, some pairs of blocks are empty.
+test "a worker that comes back is chosen like any other, by the finished pairs that it inherited" {
+  workers = each(4, 7, 12, 20)
+  var plan = Plan.new(each(workers - 1, 3 * workers + 2), workers), by_dropout = Set<Pair>()
+  var survivors = List.filled_by(workers, worker => worker), gone = List<Int>()
+  var rng = random.new(each(1..=6))
+  for _ in 0..40 {
+    if rng.below(6) == 0 {
+      rebalance_at_random(edit plan, edit by_dropout, survivors, edit rng)
+    }
+
+    lost = survivors.remove(rng.below(survivors.size))
+    expect_good_heirs(edit plan, edit by_dropout, lost, rng.below(plan.pair_count(lost) + 1))
+    gone.push(lost)
+    while gone.size > rng.below(3) {
+      back = gone.remove(rng.below(gone.size))
+      _ = plan.bring_back(back)
+      survivors.push(back)
+    }
   }
 }

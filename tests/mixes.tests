@@ -1,5 +1,5 @@
-// Checks any mix of dropouts and rebalances against the rules in NOTES.md, pair by pair, using only
-// the calls that a user has.
+// Checks any mix of dropouts, rebalances and returns against the rules in NOTES.md, pair by pair,
+// using only the calls that a user has.
 
 import allpairs { Block, Change, Pair, Plan, Report }
 import random
@@ -84,15 +84,29 @@ fn holds_both(blocks: [Block], pair: Pair) -> Bool {
   holds(blocks, pair.first) and holds(blocks, pair.second)
 }
 
+fn expect_clean_comeback(edit plan: Plan, back: Int) {
+  before = copy plan
+  blocks = plan.bring_back(back)
+  expect_sound(plan)
+  expect blocks == expected_blocks(before, back)
+  expect plan.dropouts == before.dropouts and plan.history == before.history + [:comeback(back)]
+  for worker in 0..plan.worker_count() {
+    expect plan.walk(worker).list() == before.walk(worker).list()
+    expect plan.blocks(worker) == if worker == back { blocks } else { before.blocks(worker) }
+    expect plan.has_dropped_out(worker) == (worker != back and before.has_dropped_out(worker))
+  }
+}
+
 type ItemCount = Int where 0 <= it <= 30
 type WorkerCount = Int where 1 <= it <= 14
 type Percent = Int where 0 <= it <= 100
 type SmallSpeed = Int where 0 <= it <= 4
 data Draw { pick: u8, progress: Percent, speed: SmallSpeed }
-type Step = lose(Draw) | rebalance(Draw, List<Draw>)
+type Step = lose(Draw) | rebalance(Draw, List<Draw>) | bring_back(u8)
 
 fn run_steps(items: Int, workers: Int, steps: [Step]) {
   var plan = Plan.new(items, workers), survivors = List.filled_by(workers, worker => worker)
+  var gone = List<Int>()
   for step in steps {
     match step {
       :lose(draw) => {
@@ -100,6 +114,13 @@ fn run_steps(items: Int, workers: Int, steps: [Step]) {
         lost = survivors.remove(Int(draw.pick) % survivors.size)
         _ = plan.drop_out(lost, plan.pair_count(lost) * draw.progress / 100)
         expect_sound(plan)
+        gone.push(lost)
+      }
+      :bring_back(pick) => {
+        if gone.is_empty() { continue }
+        back = gone.remove(Int(pick) % gone.size)
+        expect_clean_comeback(edit plan, back)
+        survivors.push(back)
       }
       :rebalance(first, others) => {
         var left = copy survivors, reports = List<Report>()
@@ -146,4 +167,22 @@ test "a long mix keeps the rules, for each kind of cover" {
   }
 
   run_steps(each(15, 75), workers, steps)
+}
+
+test "a long mix in which workers keep coming back keeps the rules" {
+  workers = each(2, 4, 7, 20)
+  var rng = random.new(each(1..=3)), steps = List<Step>()
+  for _ in 0..40 {
+    draws = List.filled_by(1 + rng.below(workers), _ => {
+      Draw { pick: u8(rng.below(256)), progress: rng.below(101), speed: rng.below(5) }
+    })
+
+    steps.push(match rng.below(5) {
+      0 | 1 => :lose(draws[0])
+      2 | 3 => :bring_back(draws[0].pick)
+      else => :rebalance(draws[0], draws[1..])
+    })
+  }
+
+  run_steps(each(9, 30), workers, steps)
 }

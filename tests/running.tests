@@ -1,7 +1,7 @@
 // Runs a job the way that README.md says to. Each worker has its own plan, and they compare pairs,
-// report and catch up with the history in any order, while others rebalance or drop out.
+// report and catch up with the history in any order, while others rebalance, drop out or return.
 
-import allpairs { Block, Event, Pair, Plan, Report, Walk }
+import allpairs { Block, Dropout, Event, Pair, Plan, Report, Walk }
 import random
 
 import ./rules { expect_same, holds }
@@ -10,6 +10,11 @@ type Worker { id: Int, plan: Plan, walk: Walk, loaded: List<Block>, promise: Int
 
 fn Worker.new(id: Int, plan: Plan) -> Worker {
   Worker { id, plan, walk: plan.walk(id), loaded: plan.blocks(id) }
+}
+
+// It starts again from what the dropout said that it had finished, and has made no promise.
+fn Worker.after(lost: Dropout, plan: Plan, take loaded: List<Block>) -> Worker {
+  Worker { id: lost.worker, plan, walk: plan.walk(lost.worker, from: lost.finished), loaded }
 }
 
 fn Worker.compare_one(edit self, edit compared: Set<Pair>) {
@@ -48,8 +53,10 @@ fn Worker.repeat(edit self, event: Event) {
 }
 
 test "every pair is compared once, however far behind the workers' plans are" {
+  can_come_back = each(false, true)
   var plan = Plan.new(40, each(2, 7, 12)), rng = random.new(each(1..=10))
   var workers = List<Worker>(), compared = Set<Pair>(), reports = List<Report>()
+  var gone = List<Dropout>()
   for id in 0..plan.worker_count() { workers.push(Worker.new(id, plan)) }
 
   while compared.size < 40 * 39 / 2 {
@@ -59,6 +66,7 @@ test "every pair is compared once, however far behind the workers' plans are" {
         lost = workers.remove(at)
         reports.retain(report => report.worker != lost.id)
         _ = plan.drop_out(lost.id, lost.walk.position)
+        gone.push(Dropout { worker: lost.id, finished: lost.walk.position })
       }
       1..=10 if reports.any(report => report.speed > 0) or reports.size == workers.size => {
         // With no speed at all, somebody has to be given one.
@@ -73,6 +81,11 @@ test "every pair is compared once, however far behind the workers' plans are" {
         if plan.history.get(workers[at].plan.history.size) is some(event) {
           workers[at].repeat(event)
         }
+      }
+      61 if can_come_back and not gone.is_empty() => {
+        lost = gone.remove(rng.below(gone.size))
+        blocks = plan.bring_back(lost.worker)
+        workers.push(Worker.after(lost, plan, blocks))
       }
       else => workers[at].compare_one(edit compared)
     }
