@@ -34,6 +34,7 @@ pub type Ledger {
 
 pub data Share {
   has_dropped_out: Bool = false,
+  has_ever_come_back: Bool = false,
   // How many of its own tiles, counted from the last, it has lost in whole or in part. A dropout
   // leaves this as it was, and after a return they all count as cut.
   tiles_cut: u32 = 0,
@@ -223,6 +224,7 @@ pub fn Ledger.restore(edit self, worker: Count) {
   needed = @layout.blocks_needed_by(@shares[worker].runs)
   edit share = @shares[worker]
   share.has_dropped_out = false
+  share.has_ever_come_back = true
   share.tiles_cut = u32(@layout.tiles_per_worker())
   share.extra_blocks.retain(block => needed.has(block))
 }
@@ -305,7 +307,8 @@ fn Ledger.hand_over(edit self, run: Run, heir: Count, edit gain: Gain, is_inheri
 
   prove @layout.has_pair(run.tile.pair_at(run.start))
   spec before = self
-  record(edit @handovers.get_or_insert(run.tile, []), Handover { run, heir }, not is_inherited)
+  forgets = not is_inherited or @shares[heir].has_ever_come_back
+  record(edit @handovers.get_or_insert(run.tile, []), Handover { run, heir }, forgets)
   if not is_inherited {
     edit uninherited = @uninherited.get_or_insert(heir, [])
     uninherited.grow_to(@shares[heir].runs.size, false)
@@ -324,7 +327,8 @@ fn Ledger.hand_over(edit self, run: Run, heir: Count, edit gain: Gain, is_inheri
   proof owners_follow_the_record(before, self, run, heir)
 }
 
-// Rebalances can move a run any number of times, so they forget its earlier moves.
+// Rebalances can move a run any number of times, and so can dropouts whose heirs have come back. So
+// those forget its earlier moves.
 fn record(edit handovers: List<Handover>, handover: Handover, forgets: Bool) {
   claim never panics
   claim every pair: Pair {

@@ -91,3 +91,13 @@ test "a restored worker's finished pairs are inherited only if they were before"
   leave(edit ledger, 4, length: 300, heir: 0)
   expect ledger.inherited_pair_count(0) == max(length - 495, 0) + 45
 }
+
+test "a run that two workers keep leaving to each other is only recorded once" {
+  var ledger = Ledger.new(Layout.new(70, 7))
+  for turn in 0..10 {
+    leave(edit ledger, turn % 2, length: 0, heir: 1 - turn % 2)
+    ledger.restore(turn % 2)
+  }
+
+  expect ledger.handovers.values().map(handovers => handovers.size) == List.filled(8, 1)
+}
