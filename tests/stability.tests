@@ -127,3 +127,28 @@ test after_rebalances {
   300, 91  => 431_213_919
   450, 100 => 523_394_115
 }
+
+// Each round, one worker comes back to inherit from another, and then they all report.
+fn after_comebacks(item_count: Int, worker_count: Int) -> Int {
+  var plan = Plan.new(item_count, worker_count), print = Fingerprint {}
+  for lost in [0, 1, 0, 2] {
+    print.add_dropout(edit plan, 3)
+    print.add(plan.bring_back(3).map(block => block.index))
+    print.add_dropout(edit plan, lost)
+    print.add(plan.bring_back(lost).map(block => block.index))
+    _ = plan.rebalance(List.filled_by(worker_count, worker => {
+      Report { worker, position: plan.pair_count(worker) / 2, speed: 1 + worker % 3 }
+    }))
+  }
+
+  for worker in 0..worker_count { print.add_walk(plan, worker) }
+  print.value
+}
+
+test after_comebacks {
+  70, 7    => 188_446_187
+  9, 20    => 333_310_315
+  200, 16  => 353_279_911
+  300, 91  => 302_509_682
+  450, 100 => 520_271_994
+}
