@@ -215,6 +215,8 @@ pub fn Ledger.restore(edit self, worker: Count) {
     (old @shares)[worker].extra_blocks.has(block)
   }
 
+  spec before = self
+
   // Its finished runs begin with the uncut tiles that had any pairs, and go on to its stored runs.
   own_count = @layout.runs(worker, @uncut_tiles(worker)).count(run => run.size() > 0)
   edit uninherited = @uninherited.get_or_insert(worker, [])
@@ -227,6 +229,8 @@ pub fn Ledger.restore(edit self, worker: Count) {
   share.has_ever_come_back = true
   share.tiles_cut = u32(@layout.tiles_per_worker())
   share.extra_blocks.retain(block => needed.has(block))
+  prove needs_its_blocks(@shares[worker], @layout)
+  proof restoring_cuts_nothing(before, self, worker, needed)
 }
 
 // Leaves a survivor with the first pairs of its walk, and with only the extra blocks that those

@@ -116,6 +116,46 @@ proof fn shortening_is_a_cut(
   }
 }
 
+proof fn restoring_cuts_nothing(before: Ledger, after: Ledger, worker: Count, needed: Set<Count>) {
+  require before.is_sound(), worker < before.shares.size
+  require identical(after.layout, before.layout), identical(after.handovers, before.handovers)
+  require every other in 0..after.shares.size {
+    other == worker or identical(after.shares[other], before.shares[other])
+  }
+
+  require after.work(worker) == before.work(worker)
+  require every run in before.work(worker) { before.layout.has_blocks_of(needed, run.tile) }
+  require every block in before.shares[worker].extra_blocks {
+    if needed.has(block) { after.shares[worker].extra_blocks.has(block) }
+  }
+
+  claim after.is_sound() and after.is_after_cut(before, worker, [])
+
+  prove every run in after.work(worker) { after.can_compare(worker, run.tile) } by {
+    needed_blocks_are_enough(before, after, worker, needed, run.tile)
+  }
+
+  cut_is_accounted_for(before, after, worker, [], [])
+}
+
+proof fn needed_blocks_are_enough(
+  before: Ledger,
+  after: Ledger,
+  worker: Count,
+  needed: Set<Count>,
+  tile: Tile,
+) {
+  require identical(after.layout, before.layout), worker < before.shares.size
+  require before.layout.is_dealt(tile), before.layout.has_blocks_of(needed, tile)
+  require every block in before.shares[worker].extra_blocks {
+    if needed.has(block) { after.shares[worker].extra_blocks.has(block) }
+  }
+
+  require before.can_compare(worker, tile)
+
+  claim after.can_compare(worker, tile)
+}
+
 proof fn covered_handovers_dont_matter(handovers: [Handover], run: Run, pair: Pair) {
   claim run.has(pair)
     or latest_heir(handovers.filter(each => not run.covers(each.run)), pair)

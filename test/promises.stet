@@ -107,6 +107,21 @@ pub fn lose(edit plan: Plan, worker: Int, finished: Int) -> List<Takeover> {
   plan.drop_out(worker, finished)
 }
 
+pub fn welcome(edit plan: Plan, worker: Int) -> List<Block> {
+  claim never panics
+  claim terminates
+  claim succeeds == (0 <= worker < plan.worker_count() and (old plan).is_out(worker))
+  claim if fails { identical(plan, old plan) } else { not plan.is_out(worker) }
+  claim every other in 0..plan.worker_count() { plan.pairs(other) == (old plan).pairs(other) }
+  claim if succeeds {
+    every pair in plan.pairs(worker) {
+      result.any(block => block.has(pair.first)) and result.any(block => block.has(pair.second))
+    }
+  }
+
+  plan.bring_back(worker)
+}
+
 pub fn even_out(edit plan: Plan, reports: [Report]) -> List<Change> {
   claim never panics
   claim terminates
