@@ -38,8 +38,10 @@ demo/main.stet is a whole job, which loses a worker partway through.
 | `owner(a, b)` | The worker that compares two items, given in either order. |
 | `drop_out(worker, finished)` | Reassigns its pairs, apart from the first `finished`, which is 0 by default. Returns each heir's added pair count and extra blocks. |
 | `rebalance(reports)` | Shares the reporting workers' unfinished pairs among them, in proportion to their speeds. Returns the pairs that each gained or lost, and the blocks to fetch or release. |
-| `history` | The accepted dropouts and rebalances, in order. Each is a `:dropout(dropout)` or a `:rebalance(reports)`. |
-| `dropouts`, `has_dropped_out(worker)` | Who has dropped out so far. |
+| `bring_back(worker)` | Makes a worker that has dropped out a survivor again, with just its finished pairs. Returns the blocks that it now has to hold. |
+| `history` | The accepted dropouts, rebalances and returns, in order. Each is a `:dropout(dropout)`, a `:rebalance(reports)` or a `:comeback(worker)`. |
+| `dropouts` | Every accepted dropout, in order. A worker that came back stays in it, and can be in it more than once. |
+| `has_dropped_out(worker)` | Whether it's out at the moment. |
 | `block_of(item)`, `offsets()` | An item's block, and the pattern that the workers rotate. |
 
 A call that's refused fails with a `Problem`, and changes nothing.
@@ -89,6 +91,39 @@ fn main() {
 
 A block is only released if no pair of the worker's whole walk reads it, and that includes the pairs that it has finished.
 
+## Bringing a worker back
+When a lost machine returns or is replaced, `bring_back` makes its number a survivor again. No pair moves, so its walk is just the pairs that it had finished. It holds its pattern's blocks, and any others that those pairs read. From then on it can report, be an heir, or drop out and come back again.
+
+**A machine that was given up for lost may have got further than the plan says,** and those pairs are now somebody else's. So:
+
+1. The machine that decides the history throws away any unused report from before the dropout, since the worker no longer keeps that promise. It calls `bring_back`, and sends everybody the new entry.
+2. The worker throws away its old Walk, and any results past the `finished` of its latest dropout. It repeats the history up to its return, and loads the blocks that `bring_back` gives.
+3. It makes a new walk from that `finished`, and not from a position that it saved. To get work, it reports in a rebalance as above.
+
+```stet
+import you/allpairs { Plan, Report }
+
+fn main() {
+  var plan = Plan.new(70, 7)
+  finished = 120
+  _ = plan.drop_out(2, finished)
+
+  // Worker 2 has rebooted. It has nothing to do yet.
+  for block in plan.bring_back(2) { Console.print("load {block.start}..{block.end}") }
+
+  // It reports where its dropout left it. Worker 1 is just as fast, and promises to stop at 145.
+  mine = Report { worker: 2, position: finished, speed: 1 }
+  for change in plan.rebalance([Report { worker: 1, position: 145, speed: 1 }, mine]) {
+    if change.worker != mine.worker { continue }
+    for block in change.blocks_to_fetch { Console.print("load {block.start}..{block.end}") }
+  }
+
+  var walk = plan.walk(2, from: finished)
+  while walk.next() is some(pair) { Console.print("compare {pair.first} with {pair.second}") }
+  Console.print("worker 2 stops after {walk.position} pairs")
+}
+```
+
 ## How it works
 There's a block for each worker, and the blocks are set in a circle. A *difference cover* is a set of offsets in which every distance around the circle occurs, such as 0, 1 and 3 on a circle of 7. Worker w holds block w + offset for each offset, and compares one pair of blocks at each distance.
 
@@ -100,7 +135,7 @@ There's a block for each worker, and the blocks are set in a circle. A *differen
 
 At the start, loads are within half a percent of each other with 1,000 items to a block, and about 15% with 10. With one or two, the busiest worker can have 1.8 times the mean. With fewer items than workers it's worse, so use fewer workers.
 
-A lost worker's pairs go to the survivors a pair of blocks at a time. Each goes to one that has inherited less than its share, and if possible to one that has the blocks already. So a survivor can be a pair of blocks above its share, which matters with few workers: after one of 4 is lost, the busiest has half as many pairs again as the least busy. Only pairs that a worker got by a dropout, and has had ever since, count as inherited.
+A lost worker's pairs go to the survivors a pair of blocks at a time. Each goes to one that has inherited less than its share, and if possible to one that has the blocks already. So a survivor can be a pair of blocks above its share, which matters with few workers: after one of 4 is lost, the busiest has half as many pairs again as the least busy. Only pairs that a worker got by a dropout, and has had ever since, count as inherited. A worker that comes back has had its finished pairs all along.
 
 In a rebalance, the workers that gain pairs first take those whose blocks they have. Then they take turns to fetch whichever block brings them the most work. That keeps the fetched blocks few, but not always the fewest possible.
 
@@ -112,7 +147,7 @@ A walk takes about 2 ns a pair, and `owner` well under a microsecond. Time and m
 | 100,000 | 2 ms | 1 ms | 0.2 s |
 | 1,000,000 | 30 ms | 20 ms | 20 s |
 
-Those are for rulers. A searched cover takes up to 15 ms, and a perfect one can take 20 times as long as a ruler. Each dropout adds about 110 bytes for every worker in the plan, and makes the next one slower. Losing 100 of 1,000 workers takes 60 ms in all, but losing 1,000 of 10,000 takes 35 s and 1 GB, on each machine that has the plan.
+Those are for rulers. A searched cover takes up to 15 ms, and a perfect one can take 20 times as long as a ruler. Each dropout adds about 110 bytes for every worker in the plan, and makes the next one slower. Losing 100 of 1,000 workers takes 60 ms in all, but losing 1,000 of 10,000 takes 35 s and 1 GB, on each machine that has the plan. `bring_back` takes about as long as one to three calls of `pair_count`.
 
 These are for one `rebalance` of a new plan with 2^32 - 1 items, with every position at 0. The memory is the whole program's peak, and slow/measure.stet repeats any row.
 
@@ -136,7 +171,7 @@ These are for one `rebalance` of a new plan with 2^32 - 1 items, with every posi
 Each report costs a `pair_count`, and each pair of blocks that moves costs about 280 bytes. A plan has workers² / 2 of those, so **with over 10,000 workers, rebalance just some of them,** or a large move will run out of memory. The slowest rebalance of 1,000 workers that was measured took 0.5 s, and moved most of the pairs for a second time. Each one can also cut a pair of blocks in two for every report, which makes later calls a little slower. With 1,000 workers and speeds within 50%, the thousandth takes 0.25 s, and the plan has then grown to some 430 MB.
 
 ## What's proved
-What's said of a plan holds for every plan that `Plan.new` returns, and after any mix of dropouts and rebalances.
+What's said of a plan holds for every plan that `Plan.new` returns, and after any mix of dropouts, rebalances and returns.
 
 **Pairs**
 - Every pair of distinct items is in exactly one worker's walk, once, and `owner` names that worker. The walks have nothing else.
@@ -150,9 +185,10 @@ What's said of a plan holds for every plan that `Plan.new` returns, and after an
 
 **Dropouts**
 - A dropout leaves every other worker's pairs where they were in its walk, and only adds to the end. The lost worker keeps just the pairs that it had finished.
-- Nobody loses a block in a dropout. A worker that has dropped out gains no blocks or pairs, then or later.
+- Nobody loses a block in a dropout. The lost worker gains no blocks or pairs, then or while it's out.
 - `drop_out` reports each heir once, in order, with exactly the number of pairs and the blocks that it gained. The other survivors' walks and blocks don't change.
-- `dropouts` lists the accepted dropouts in order, and `has_dropped_out` agrees with it. A refused one changes nothing.
+- `dropouts` lists the accepted dropouts in order. A refused one changes nothing.
+- `has_dropped_out` says whether the history has a dropout of that worker with no return after it.
 
 **Rebalances**
 - The reporting workers' unfinished pairs add up as before, and each is left with its exact share rounded down or up. Rounding up goes first to those that had more than their share, and then to the lowest numbers.
@@ -161,10 +197,15 @@ What's said of a plan holds for every plan that `Plan.new` returns, and after an
 - `rebalance` lists each worker that changed once, in order, with exactly the number of pairs and the blocks that it gained or lost. The others' walks and blocks don't change.
 - `history` gets one entry for each accepted dropout or rebalance, with its arguments, and the reports in order of worker. `dropouts` is just the dropouts in it. A refused rebalance changes nothing.
 
+**Returns**
+- A return changes nobody's walk, and no other worker's blocks. The worker is no longer out, and gains no block.
+- `bring_back` lists exactly the blocks that the worker now holds, in order. What's said above of a survivor's blocks holds for those.
+- `history` gets one entry for each accepted return, and `dropouts` doesn't change. A refused return changes nothing.
+
 **Calls**
 - `Plan.new` refuses exactly the counts that are outside 0 to 2^32 - 1 items and 1 to 1,000,000 workers, before it starts on a plan.
 - `Plan.new` never panics or overflows for a worker count above 64 that isn't of the form q² + q + 1. It starts no search for those, and its loops over the ruler, the cover and the workers all end.
-- A call is refused only for a number that's out of range, an item paired with itself, a worker that has already dropped out, a last worker that hasn't finished, a worker that reports twice, or reports with no speed above 0. Those are always refused, with a `Problem` that names a true reason and any number at fault.
+- A call is refused only for a number that's out of range, an item paired with itself, a dropout or a report of a worker that's out, a return of one that isn't, a last survivor that hasn't finished, a worker that reports twice, or reports with no speed above 0. Those are always refused, with a `Problem` that names a true reason and any number at fault.
 - Apart from `Plan.new`, every call in the table comes to an end with no panic or overflow, and so does a walk's `next`. So `drop_out` always finds heirs.
 
 The proofs take Stet's standard library as given, and say nothing about time or running out of memory. Your own release proves again the ones that your calls rely on, which takes about half a minute the first time. test/promises.stet shows how to build on them.
@@ -176,6 +217,6 @@ The proofs take Stet's standard library as given, and say nothing about time or 
 - That refusing a count takes next to no time or memory.
 - That every count with a perfect cover gets it, that the searched and the perfect covers are the smallest possible, that loads are even, and that heirs are chosen as described above, including which pairs count as inherited.
 - That a rebalance fetches few blocks, and takes under a second for 1,000 workers.
-- That the three steps above have every pair compared once, however the workers' progress interleaves.
-- That a program which imports the package can be released. test/importer.sh proves and runs both examples in a project of its own. slow/importer.sh releases them, and tries the proofs for each method alone. `stet test --scripts` doesn't run that one, so run it after a change.
-- That the same calls give the same plan, whatever the order of the reports, and from one version to the next. The covers of the counts above are pinned, and so are the heirs of some dropouts for each count from 4 to 200, and a few mixes with rebalances. The compiler checks that `Plan.new`, `drop_out` and `rebalance` read no clock, random source or other port.
+- That the steps above for rebalancing and for coming back have every pair compared once, however the workers' progress interleaves.
+- That a program which imports the package can be released. test/importer.sh proves and runs the three examples in a project of its own. slow/importer.sh releases them, and tries the proofs for each method alone. `stet test --scripts` doesn't run that one, so run it after a change.
+- That the same calls give the same plan, whatever the order of the reports, and from one version to the next. The covers of the counts above are pinned, and so are the heirs of some dropouts for each count from 4 to 200, and a few mixes with rebalances and returns. The compiler checks that `Plan.new`, `drop_out`, `rebalance` and `bring_back` read no clock, random source or other port.

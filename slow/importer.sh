@@ -26,6 +26,7 @@ release_example() {
 
 release_example 1 'worker 0 now compares 20 with 21'
 release_example 2 'worker 1 stops after 195 pairs'
+release_example 3 'worker 2 stops after 270 pairs'
 
 # Which claims are proved again depends on what a program calls, so each method is tried alone.
 for method in $(sed -n 's/^pub fn Plan\.\([a-z_]*\)([a-z ]*self.*/\1/p' "$package/allpairs.stet"); do

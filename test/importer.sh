@@ -13,8 +13,8 @@ stet new "$scratch/app" tool empty
 cd "$scratch/app"
 stet add "$package" you/allpairs
 
-# Which claims are proved again depends on what a program calls. One example has a dropout, and the
-# other a rebalance.
+# Which claims are proved again depends on what a program calls. The examples have a dropout, a
+# rebalance and a return.
 prove_example() {
   awk -v wanted="$1" '/^```$/ { inside = 0 } inside; /^```stet$/ { inside = ++seen == wanted }' \
     "$package/README.md" > src/main.stet
@@ -24,3 +24,4 @@ prove_example() {
 
 prove_example 1 'worker 0 now compares 20 with 21'
 prove_example 2 'worker 1 stops after 195 pairs'
+prove_example 3 'worker 2 stops after 270 pairs'
