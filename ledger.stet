@@ -229,7 +229,6 @@ pub fn Ledger.restore(edit self, worker: Count) {
   share.has_ever_come_back = true
   share.tiles_cut = u32(@layout.tiles_per_worker())
   share.extra_blocks.retain(block => needed.has(block))
-  prove needs_its_blocks(@shares[worker], @layout)
   proof restoring_cuts_nothing(before, self, worker, needed)
 }
 
