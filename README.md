@@ -147,7 +147,7 @@ A walk takes about 2 ns a pair, and `owner` well under a microsecond. Time and m
 | 100,000 | 2 ms | 1 ms | 0.2 s |
 | 1,000,000 | 30 ms | 20 ms | 20 s |
 
-Those are for rulers. A searched cover takes up to 15 ms, and a perfect one can take 20 times as long as a ruler. Each dropout adds about 110 bytes for every worker in the plan, and makes the next one slower. Losing 100 of 1,000 workers takes 60 ms in all, but losing 1,000 of 10,000 takes 35 s and 1 GB, on each machine that has the plan. `bring_back` takes about as long as one to three calls of `pair_count`.
+Those are for rulers. A searched cover takes up to 15 ms, and a perfect one can take 20 times as long as a ruler. Each dropout adds about 110 bytes for every worker in the plan, and makes the next one slower. Losing 100 of 1,000 workers takes 60 ms in all, but losing 1,000 of 10,000 takes 35 s and 1 GB, on each machine that has the plan. After one dropout, `bring_back` takes 0.02 ms with 1,000 workers, and 50 ms with 1,000,000.
 
 These are for one `rebalance` of a new plan with 2^32 - 1 items, with every position at 0. The memory is the whole program's peak, and slow/measure.stet repeats any row.
 
