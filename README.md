@@ -171,7 +171,7 @@ These are for one `rebalance` of a new plan with 2^32 - 1 items, with every posi
 Each report costs a `pair_count`, and each pair of blocks that moves costs about 280 bytes. A plan has workers² / 2 of those, so **with over 10,000 workers, rebalance just some of them,** or a large move will run out of memory. The slowest rebalance of 1,000 workers that was measured took 0.5 s, and moved most of the pairs for a second time. Each one can also cut a pair of blocks in two for every report, which makes later calls a little slower. With 1,000 workers and speeds within 50%, the thousandth takes 0.25 s, and the plan has then grown to some 430 MB.
 
 ## What's proved
-What's said of a plan holds for every plan that `Plan.new` returns, and after any mix of dropouts, rebalances and returns.
+What's said of a plan holds for every plan that `Plan.new` returns, and after any mix of dropouts, rebalances and returns. It's about the walks that the plan gives now. A Walk that was made earlier may have pairs that are now somebody else's, so running workers also have to follow the steps above, which aren't proved.
 
 **Pairs**
 - Every pair of distinct items is in exactly one worker's walk, once, and `owner` names that worker. The walks have nothing else.
@@ -199,12 +199,12 @@ What's said of a plan holds for every plan that `Plan.new` returns, and after an
 
 **Returns**
 - A return changes nobody's walk, and no other worker's blocks. The worker is no longer out, and gains no block.
-- `bring_back` lists exactly the blocks that the worker now holds, in order. What's said above of a survivor's blocks holds for those.
+- `bring_back` lists exactly the blocks that the worker now holds, in order: its pattern's blocks, and any others that its finished pairs read.
 - `history` gets one entry for each accepted return, and `dropouts` doesn't change. A refused return changes nothing.
 
 **Calls**
 - `Plan.new` refuses exactly the counts that are outside 0 to 2^32 - 1 items and 1 to 1,000,000 workers, before it starts on a plan.
-- `Plan.new` never panics or overflows for a worker count above 64 that isn't of the form q² + q + 1. It starts no search for those, and its loops over the ruler, the cover and the workers all end.
+- `Plan.new` never panics or overflows for a worker count above 64 that isn't of the form q² + q + 1. For those counts it builds the cover without a search, and each of its loops ends.
 - A call is refused only for a number that's out of range, an item paired with itself, a dropout or a report of a worker that's out, a return of one that isn't, a last survivor that hasn't finished, a worker that reports twice, or reports with no speed above 0. Those are always refused, with a `Problem` that names a true reason and any number at fault.
 - Apart from `Plan.new`, every call in the table comes to an end with no panic or overflow, and so does a walk's `next`. So `drop_out` always finds heirs.
 
@@ -216,7 +216,8 @@ The proofs take Stet's standard library as given, and say nothing about time or 
 - That `Plan.new` returns for the other worker counts, which search for a cover. All of those are tried: the tests take every count up to 10,000, every allowed one of the form q² + q + 1, and a million.
 - That refusing a count takes next to no time or memory.
 - That every count with a perfect cover gets it, that the searched and the perfect covers are the smallest possible, that loads are even, and that heirs are chosen as described above, including which pairs count as inherited.
-- That a rebalance fetches few blocks, and takes under a second for 1,000 workers.
-- That the steps above for rebalancing and for coming back have every pair compared once, however the workers' progress interleaves.
+- That a rebalance fetches few blocks.
+- That a rebalance of 1,000 workers takes under a second. That's only tested for a plan's first nine rebalances, with every position at 0. Many rebalances near the end of a job can take seconds each, as REVIEWS.md shows.
+- That the steps above for rebalancing and for coming back have every pair compared once, with the workers taking turns in random orders. In that test, a lost worker stops exactly where its dropout says, and the others never restart. So it doesn't cover a machine that keeps working or reporting after it was given up for lost, or one that restarts after making a report.
 - That a program which imports the package can be released. test/importer.sh proves and runs the three examples in a project of its own. slow/importer.sh releases them, and tries the proofs for each method alone. `stet test --scripts` doesn't run that one, so run it after a change.
-- That the same calls give the same plan, whatever the order of the reports, and from one version to the next. The covers of the counts above are pinned, and so are the heirs of some dropouts for each count from 4 to 200, and a few mixes with rebalances and returns. The compiler checks that `Plan.new`, `drop_out`, `rebalance` and `bring_back` read no clock, random source or other port.
+- That the same calls give the same plan, whatever the order of the reports, and from one version to the next. The tests compare with recorded results: the covers of the counts above, the heirs of some dropouts for each count from 4 to 200, and a few mixes with rebalances and returns. The compiler checks that `Plan.new`, `drop_out`, `rebalance` and `bring_back` read no clock, random source or other port.
