@@ -1,5 +1,53 @@
 # Reviews
 
+## 2027-01-08, second review, at 19149c9
+Two bugs, one about time and a small one about memory. I saw no wrong answer and no panic. The first review's bug and questions, below, are still open.
+
+### Bug 1: one large rebalance of 1,000 workers takes over a second, and the gate fails on it
+**Input.** Run `sh test/rebalance_cost.sh`. It usually stops at the second of these two calls, on `Plan.new(1500, 1000)` with all 1,000 workers reporting position 0:
+1. The even workers have speed 2, and the odd ones 1.
+2. The even workers have speed 0, and the odd ones 1.
+
+**The right answer.** Each call takes under a second. NOTES.md says "Rebalancing all of 1,000 workers has to take under a second, for any item count", and names no machine.
+
+**What it did.** The second call took 1.0 to 1.4 s, with nothing else running. The test panicked in all five of my runs. One was `stet test --thorough --scripts` on a clean clone, where it was the only failure, and `stet prove --thorough` passed.
+
+**This depends on the machine.** The same commit passed the gate when it landed. Mine has 4 cores, and takes two to four times as long as README.md's table: 0.65 to 0.93 s for "Half of them at 0", against 0.24 s. So README.md's machine would probably stay under a second, here and below, but a slower one doesn't. Unlike the first review's bug, it needs no long history and no straggler.
+
+The test's cases aren't the slowest. In these, all 1,000 workers report position 0:
+
+| Items | Before it | Speeds | Time |
+|-:|-|-|-:|
+| 10,000,000 | Workers 0 to 998 drop out with none finished, and then all come back | Equal | 1.3 to 1.6 s |
+| 2^32 - 1 | 601 rebalances with speeds within 50%, one with the even workers at 0, and one with equal speeds | All but every tenth at 0 | 2.0 s |
+
+### Bug 2: losing most of the workers takes over three times the memory that README.md gives
+**Input.** On `Plan.new(10_000_000, 1000)`, drop out workers 0, 1, 2 and so on, with none finished.
+
+**The right answer.** README.md says "Each dropout adds about 110 bytes for every worker in the plan", and NOTES.md says that many dropouts "may cost what it says". A user would size each machine by that, since each has the plan, and running out of memory stops the program.
+
+**What it did.** The figure holds until about half are lost. Losing the 999 in a scattered order took the same memory.
+
+| Lost | 100 of 1,000 | 500 of 1,000 | 900 of 1,000 | 999 of 1,000 | 1,999 of 2,000 |
+|-|-:|-:|-:|-:|-:|
+| By README.md | 11 MB | 55 MB | 99 MB | 110 MB | 440 MB |
+| The program's peak | Up to 13 MB | 63 MB | 160 MB | 380 MB | 1.6 GB |
+
+### For the owner to decide
+These are numbered on from the first review's.
+
+4. **A position that was saved before a return can have pairs skipped, with no warning.** With 70 items and 7 workers, worker 2 drops out with 120 finished, but runs on and saves position 200. It's brought back. Worker 1 drops out with none finished, so worker 2 inherits 100 pairs, and its walk has 220. Worker 2 is then lost again before it hears of its return, and `drop_out(2, 200)` is called with the position that it saved. That's accepted, and 80 pairs are never compared. `walk(2, from: 200)` after a restart skips the same 80. README.md tells the worker not to use a saved position when it returns, but tells nobody to erase it. Should the steps have it reset to `finished` before `bring_back` is called?
+5. **Workers that keep leaving and returning pile up blocks.** I ran a job of 10,000,000 items and 1,000 workers, with 1,000 evenly spaced dropouts at the workers' true positions. Each came back 50 dropouts later, and every tenth dropout was followed by a rebalance with equal speeds. The survivors began with 39 blocks, and ended with 106 on average and 192 at most, though 95% of the workers were always there. README.md promises no limit, but its opening says "under 4%", and it has no figure for such a job. Should it have one?
+
+### What I tried
+- The same 300 random histories of 30 calls, with up to 140 workers and 2^32 - 1 items, in an optimized build, a development build, JavaScript and Wasm. All four gave the same blocks and sampled pairs.
+- Five more importers, each released and run: a walk in a `for`, one plan read by seven tasks, a history with positions above 2^53 read back from JSON and repeated, only a refused `Plan.new`, and `must only panic explicitly`. All were right. The compiler refuses a `for` over a Walk in a `var`, so that can't save a stale position by accident.
+- The rules for choosing heirs, by the check in tests/heirs.tests, over 540 histories of 80 calls. Unlike that file's, these had rebalances of just some workers, at any position and with speed 0. All held.
+- Up to 10,000 dropouts and returns in a job, with 8, 100 and 1,000 workers. No dropout took over 35 ms, no return over 1 ms, and no rebalance over 0.3 s.
+- About 90 random histories of 1,000 workers, with mass losses, mass returns and very uneven speeds. I timed the slowest again alone, and their worst rebalance took 1.7 s, which is bug 1.
+- `owner` on the first review's input. For the straggler's pairs it took 0.04 µs at first, 17 µs after 10 rebalances and 89 µs after 30, where README.md says "well under a microsecond". Whoever fixes that bug should time this too.
+- The first loads for seven worker counts from 256 to 1,057, at 1, 2, 10 and 1,000 items to a block and up to one more. They're within README.md's figures. `Plan.new` took at most 39 ms for a searched cover, and 0.42 s for a count of the form q² + q + 1.
+
 ## 2027-01-08, at 030e371
 One bug, which is about time. I saw no wrong answer and no panic.
 
