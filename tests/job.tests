@@ -97,6 +97,8 @@ pub fn Job.report(edit self, machine: Int, ahead: Int, speed: Int) -> Report {
   @machines[machine].report(ahead, speed)
 }
 
+pub fn Job.has_promised(self, machine: Int) -> Bool { @machines[machine].promise is not none }
+
 // Repeats up to `count` more entries of the history.
 pub fn Job.catch_up(edit self, machine: Int, count: Int = 1_000_000) {
   for event in @plan.history[@machines[machine].plan.history.size..].first_items(count) {
@@ -110,6 +112,16 @@ fn Job.collect(edit self, worker: Int) -> Int {
   @results[worker].truncate(saved.position - saved.results.size)
   @results[worker].extend(saved.results)
   saved.position
+}
+
+// Whether a worker is a survivor, and isn't the last.
+pub fn Job.can_lose(self, worker: Int) -> Bool {
+  var survivors = List<Int>()
+  for each in 0..@plan.worker_count() {
+    if not @plan.has_dropped_out(each) { survivors.push(each) }
+  }
+
+  survivors.has(worker) and survivors.size > 1
 }
 
 pub fn Job.drop_out(edit self, worker: Int) -> List<Takeover> {

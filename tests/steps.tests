@@ -1,6 +1,7 @@
 // Checks that README.md's steps leave one result for each pair, however late the news comes.
 
-import allpairs { Dropout }
+import allpairs { Dropout, Report }
+import random
 
 import ./job { Job }
 
@@ -45,4 +46,32 @@ test "a report that a lost machine sent is never used" {
   expect job.plan.pair_count(2) == 195 and job.plan.pair_count(0) == 470
   expect job.rebalance([late]).is_empty()
   job.expect_clean_finish()
+}
+
+// Anything may happen next. A report may arrive at any time after it's sent.
+fn run_at_random(worker_count: Int, seed: Int) {
+  var job = Job.new(24, worker_count), rng = random.new(seed), sent = List<Report>()
+  for _ in 0..600 {
+    worker = rng.below(worker_count)
+    match rng.below(40) {
+      0 | 1 if job.can_lose(worker) => { _ = job.drop_out(worker) }
+      2..=5 if job.plan.has_dropped_out(worker) => job.bring_back(worker)
+      6..=9 if not job.has_promised(worker) => {
+        sent.push(job.report(worker, ahead: rng.below(5), speed: rng.below(4)))
+      }
+      10..=13 => {
+        used = job.rebalance(sent.filter(_ => rng.below(2) == 0))
+        sent.retain(report => not used.has(report))
+      }
+      14..=21 => job.catch_up(worker, rng.below(4))
+      22..=27 => job.save(worker)
+      else => job.work(worker, rng.below(4))
+    }
+  }
+
+  job.expect_clean_finish()
+}
+
+test "each pair has one result, whatever the lost machines go on to do" {
+  run_at_random(each(2, 3, 7), each(1..=40))
 }
