@@ -19,6 +19,7 @@ None.
 13. A rebalance never moves a pair that's before a reported position, or changes a worker that didn't report.
 14. A rebalance lists each worker that changed, once and in order, with exactly the pairs and blocks that it gained or lost.
 15. A return changes nobody's walk, and no other worker's blocks. It's allowed exactly when the worker is dropped out at that moment, and one that's refused changes nothing.
+16. Workers that follow README.md's steps have every pair's result kept exactly once, whatever returns and late reports there are. A position counts only if the worker made it after it learned of its latest return.
 
 ## Other rules
 - The item count stops at 2^32 - 1, so that the number of pairs fits in an Int. The worker count stops at 1,000,000, so that a new plan takes at most about 90 MB.

@@ -12,8 +12,8 @@ fn main() {
   // Worker 5 loads three of the seven blocks.
   for block in plan.blocks(5) { Console.print("load {block.start}..{block.end}") }
 
-  // It goes through its pairs. Save `walk.position` together with the results so far, and pass it
-  // as `from` to carry on after a restart.
+  // It goes through its pairs. Save `walk.position` as "Running a job" says below, and pass it as
+  // `from` to carry on after a restart.
   var walk = plan.walk(5, from: 0)
   while walk.next() is some(pair) { Console.print("compare {pair.first} with {pair.second}") }
   Console.print("{walk.position} of {plan.pair_count(5)} done")
@@ -48,13 +48,30 @@ A call that's refused fails with a `Problem`, and changes nothing.
 
 **A plan doesn't need to be sent or saved.** Each machine makes its own from the two counts, and repeats the calls in `history` in the same order, so have one machine decide that order. They all need the same version of this package. A Walk that was made before a dropout doesn't grow, so an heir makes a new one from its position.
 
+## Running a job
+A position is just a number, so the plan can't tell that one is stale. **It can't check this rule, and if it's broken, pairs are skipped or compared twice with no warning:**
+
+- **A position counts, whether saved or reported, only if the worker made it after it learned of its latest return.** With no such position, the worker stands where its latest dropout left it.
+
+The steps here and in the next two sections keep to that. They allow for a machine that goes on working, saving and reporting after it was given up for lost.
+
+**Saving.** Each machine saves these in one write, to a place that no other machine writes:
+- Its position, and its results up to there.
+- `returns`, which says how many times its worker had come back when the machine took it up. It's 0 at the start of the job, and is only set again as "Bringing a worker back" says. A replacement has none until then, and does no work.
+
+A machine stops when it repeats its own worker's dropout. It only works while its plan has that worker as a survivor, with as many returns as its own `returns`.
+
+**Which positions count.** The deciding machine counts the `:comeback(worker)` entries in its own history. A survivor's position counts only if the `returns` that came with it equals that number. A survivor stands at its saved position if that counts, and otherwise at the `finished` of its latest dropout, or at 0 if it has had none. The job is done when each stands at its `pair_count`.
+
+**Dropping a worker out.** The deciding machine passes where the worker stands as `finished`, and never a reported position, which can be ahead of the results. It keeps the worker's results up to there. It throws away any that the lost machine has past that, or saves later.
+
 ## Rebalancing while workers run
 A job ends when its slowest worker does, so `rebalance` moves pairs from the ends of slow workers' walks to the ends of fast ones'. Each `Report` has a surviving worker, a position in its walk, and a relative speed from 0 to 2^32 - 1. The pairs from those positions on are shared out by speed, to within one pair. Speed 0 leaves a worker nothing more to do, but it can get work later, from a rebalance or a dropout. Workers that don't report aren't changed, and needn't stop.
 
 **A Walk that was made earlier doesn't shrink,** so a worker that carried on with one would compare pairs that are now somebody else's. That's why a reported position is a promise not to pass it:
 
-1. The worker reports a position at or a little ahead of where it is, and works up to it at most.
-2. One machine gathers the reports, calls `rebalance`, and sends everybody the new entry of `history`. It uses each report once.
+1. The worker reports a position at or a little ahead of where it is, along with its `returns`, and works up to it at most.
+2. The deciding machine gathers the reports. Just before it calls `rebalance`, it throws away those of workers that are out, and those whose positions don't count. It sends everybody the new entry of `history`, and uses each report once.
 3. The worker repeats the history up to the rebalance that has its report. It fetches and releases its blocks, and makes a new walk from where it really is. Only then may it pass the position.
 
 If the call is refused, or a report isn't used, tell the worker, so that it can carry on.
@@ -96,29 +113,50 @@ When a lost machine returns or is replaced, `bring_back` makes its number a surv
 
 **A machine that was given up for lost may have got further than the plan says,** and those pairs are now somebody else's. So:
 
-1. The machine that decides the history throws away any unused report from before the dropout, since the worker no longer keeps that promise. It calls `bring_back`, and sends everybody the new entry.
-2. The worker throws away its old Walk, and any results past the `finished` of its latest dropout. It repeats the history up to its return, and loads the blocks that `bring_back` gives.
-3. It makes a new walk from that `finished`, and not from a position that it saved. To get work, it reports in a rebalance as above.
+1. The deciding machine calls `bring_back`. It sends everybody the new entry, with the name of the one machine that's to take the worker up. From then on, no position that was made earlier counts, whenever it arrives.
+2. That machine repeats the history up to the return, and loads the blocks that `bring_back` gives. It throws away its old Walk, position and promise, and any results past the `finished` of the latest dropout. It sets `returns` to the number of the worker's returns so far, including this one.
+3. It makes a new walk from that `finished`. To get work, it reports in a rebalance as above.
 
 ```stet
 import you/allpairs { Plan, Report }
 
+// A machine saves this with its results.
+data Saved { returns: Int, position: Int }
+
+fn returns_of(plan: Plan, worker: Int) -> Int {
+  plan.history.count(event => event == :comeback(worker))
+}
+
+// The deciding machine passes this as `finished`.
+fn standing(plan: Plan, worker: Int, saved: Saved) -> Int {
+  if saved.returns == returns_of(plan, worker) { return saved.position }
+  plan.dropouts.last_where(lost => lost.worker == worker)?.finished else 0
+}
+
 fn main() {
-  var plan = Plan.new(70, 7)
-  finished = 120
+  var plan = Plan.new(70, 7), saved = Saved { returns: 0, position: 120 }
+  finished = standing(plan, 2, saved)
   _ = plan.drop_out(2, finished)
 
-  // Worker 2 has rebooted. It has nothing to do yet.
-  for block in plan.bring_back(2) { Console.print("load {block.start}..{block.end}") }
+  // Worker 2's machine runs on. Once it's brought back, what it saved no longer counts.
+  saved = Saved { returns: 0, position: 200 }
+  blocks = plan.bring_back(2)
+  Console.print("worker 2 stands at {standing(plan, 2, saved)}")
 
-  // It reports where its dropout left it. Worker 1 is just as fast, and promises to stop at 145.
-  mine = Report { worker: 2, position: finished, speed: 1 }
-  for change in plan.rebalance([Report { worker: 1, position: 145, speed: 1 }, mine]) {
+  // It learns of its return, and starts afresh. It has nothing to do yet.
+  for block in blocks { Console.print("load {block.start}..{block.end}") }
+  saved = Saved { returns: returns_of(plan, 2), position: finished }
+
+  // It sends this with its `returns`. Worker 1 is just as fast, and promises to stop at 145.
+  mine = Report { worker: 2, position: saved.position, speed: 1 }
+  var reports: List<Report> = [Report { worker: 1, position: 145, speed: 1 }]
+  if saved.returns == returns_of(plan, 2) { reports.push(mine) }
+  for change in plan.rebalance(reports) {
     if change.worker != mine.worker { continue }
     for block in change.blocks_to_fetch { Console.print("load {block.start}..{block.end}") }
   }
 
-  var walk = plan.walk(2, from: finished)
+  var walk = plan.walk(2, from: saved.position)
   while walk.next() is some(pair) { Console.print("compare {pair.first} with {pair.second}") }
   Console.print("worker 2 stops after {walk.position} pairs")
 }
@@ -218,6 +256,6 @@ The proofs take Stet's standard library as given, and say nothing about time or 
 - That every count with a perfect cover gets it, that the searched and the perfect covers are the smallest possible, that loads are even, and that heirs are chosen as described above, including which pairs count as inherited.
 - That a rebalance fetches few blocks.
 - That a rebalance of 1,000 workers takes under a second. That's only tested for a plan's first nine rebalances, with every position at 0. Many rebalances near the end of a job can take seconds each, as REVIEWS.md shows.
-- That the steps above for rebalancing and for coming back have every pair compared once, with the workers taking turns in random orders. In that test, a lost worker stops exactly where its dropout says, and the others never restart. So it doesn't cover a machine that keeps working or reporting after it was given up for lost, or one that restarts after making a report.
+- That the steps above leave one result for each pair. They're run in random orders, with reports that arrive late, and with lost or replaced machines that go on working, saving and reporting. That doesn't cover a machine that restarts after making a report.
 - That a program which imports the package can be released. test/importer.sh proves and runs the three examples in a project of its own. slow/importer.sh releases them, and tries the proofs for each method alone. `stet test --scripts` doesn't run that one, so run it after a change.
 - That the same calls give the same plan, whatever the order of the reports, and from one version to the next. The tests compare with recorded results: the covers of the counts above, the heirs of some dropouts for each count from 4 to 200, and a few mixes with rebalances and returns. The compiler checks that `Plan.new`, `drop_out`, `rebalance` and `bring_back` read no clock, random source or other port.

@@ -248,7 +248,8 @@ pub fn Plan.has_dropped_out(self, worker: Int) -> Bool fails Problem {
 
 // Gives a worker's pairs to the survivors, and returns what each heir takes on, in order of worker.
 // If you still have the results of its first few pairs, pass their number as `finished`, and they
-// stay with it.
+// stay with it. A position that it saved before it learned of its latest return doesn't count, and
+// the plan can't check that.
 //
 // A Walk that was made earlier doesn't grow. An heir resumes from its position to get the rest.
 pub fn Plan.drop_out(edit self, worker: Int, finished: Int = 0) -> List<Takeover> fails Problem
@@ -363,7 +364,8 @@ fn Plan.report(self, gains: Map<Count, Gain>) -> List<Takeover> {
 // gives it more.
 //
 // A Walk from before its dropout still has pairs that are now somebody else's. So it has to make a
-// new one, from the position that the dropout gave as `finished`.
+// new one, from the position that the dropout gave as `finished`. No position that it saved or
+// reported before it learned of this return may be used again.
 pub fn Plan.bring_back(edit self, worker: Int) -> List<Block> fails Problem uses nothing {
   claim never panics
   claim terminates

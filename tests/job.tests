@@ -7,24 +7,35 @@ import ./rules { holds }
 
 // What a machine saves, all in one write.
 data Progress {
+  returns: Int?,  // A replacement has none until it takes its worker up.
   position: Int = 0,
   results: List<Pair> = [],  // For the pairs just before the position.
+}
+
+// A report, as it's sent.
+pub data Message { report: Report, returns: Int? }
+
+fn returns_of(plan: Plan, worker: Int) -> Int {
+  plan.history.count(event => event == :comeback(worker))
 }
 
 type Machine {
   worker: Int,
   plan: Plan,
   loaded: List<Block>,
-  progress: Progress = Progress {},
-  saved: Progress = Progress {},
+  progress: Progress,
+  saved: Progress,
   promise: Report? = none,
 }
 
-fn Machine.new(worker: Int, take plan: Plan) -> Machine {
-  Machine { worker, loaded: plan.blocks(worker), plan }
+fn Machine.new(worker: Int, take plan: Plan, returns: Int?) -> Machine {
+  progress = Progress { returns }
+  Machine { worker, loaded: plan.blocks(worker), plan, progress, saved: progress }
 }
 
-fn Machine.is_working(self) -> Bool { not @plan.has_dropped_out(@worker) }
+fn Machine.is_working(self) -> Bool {
+  not @plan.has_dropped_out(@worker) and @progress.returns == returns_of(@plan, @worker)
+}
 
 fn Machine.work(edit self, count: Int) {
   if not @is_working() { return }
@@ -41,14 +52,15 @@ fn Machine.work(edit self, count: Int) {
 
 fn Machine.save(edit self) { @saved = @progress }
 
-fn Machine.report(edit self, ahead: Int, speed: Int) -> Report {
+fn Machine.report(edit self, ahead: Int, speed: Int) -> Message {
   position = min(@progress.position + ahead, @plan.pair_count(@worker))
   report = Report { worker: @worker, position, speed }
   @promise = report
-  report
+  Message { report, returns: @progress.returns }
 }
 
-fn Machine.repeat(edit self, event: Event) {
+// `is_named` says whether the entry is a return that was sent out with this machine's name.
+fn Machine.repeat(edit self, event: Event, is_named: Bool) {
   match event {
     :dropout(lost) => {
       for takeover in @plan.drop_out(lost.worker, lost.finished) {
@@ -66,34 +78,45 @@ fn Machine.repeat(edit self, event: Event) {
     }
     :comeback(back) => {
       blocks = @plan.bring_back(back)
-      if back != @worker { return }
+      if not is_named { return }
       @loaded = blocks
-      @progress = Progress { position: @plan.pair_count(@worker) }
+      @progress = Progress { returns: returns_of(@plan, back), position: @plan.pair_count(back) }
       @promise = none
     }
   }
 }
 
-// The deciding machine, and the others. Each worker has the machine with its number.
+// The deciding machine, and the others. Each worker starts on the machine with its number.
 pub type Job {
   pub readonly plan: Plan,
   machines: List<Machine>,
-  results: List<List<Pair>>,  // What's been kept of each worker's.
+  named: Map<Int, Int> = Map(),  // For each return in the history, the machine that takes it up.
+  results: List<List<Pair>>,     // What's been kept of each worker's.
 }
 
 pub fn Job.new(item_count: Int, worker_count: Int) -> Job {
   plan = Plan.new(item_count, worker_count)
   var machines = List<Machine>()
-  for worker in 0..worker_count { machines.push(Machine.new(worker, plan)) }
+  for worker in 0..worker_count { machines.push(Machine.new(worker, plan, returns: 0)) }
   Job { plan, machines, results: List.filled(worker_count, List<Pair>()) }
 }
+
+// Starts another machine for a worker, and returns its number.
+pub fn Job.add_machine(edit self, worker: Int) -> Int {
+  plan = Plan.new(@plan.item_count(), @plan.worker_count())
+  @machines.push(Machine.new(worker, plan, returns: none))
+  @machines.size - 1
+}
+
+// The worker that each machine is for.
+pub fn Job.workers(self) -> List<Int> { @machines.map(machine => machine.worker) }
 
 // Compares up to `count` pairs.
 pub fn Job.work(edit self, machine: Int, count: Int = 1_000_000) { @machines[machine].work(count) }
 
 pub fn Job.save(edit self, machine: Int) { @machines[machine].save() }
 
-pub fn Job.report(edit self, machine: Int, ahead: Int, speed: Int) -> Report {
+pub fn Job.report(edit self, machine: Int, ahead: Int, speed: Int) -> Message {
   @machines[machine].report(ahead, speed)
 }
 
@@ -101,14 +124,27 @@ pub fn Job.has_promised(self, machine: Int) -> Bool { @machines[machine].promise
 
 // Repeats up to `count` more entries of the history.
 pub fn Job.catch_up(edit self, machine: Int, count: Int = 1_000_000) {
-  for event in @plan.history[@machines[machine].plan.history.size..].first_items(count) {
-    @machines[machine].repeat(event)
+  next = @machines[machine].plan.history.size
+  for at in next..min(next + count, @plan.history.size) {
+    @machines[machine].repeat(@plan.history[at], is_named: @named.get(at) == machine)
   }
 }
 
-// Keeps the results that go with a worker's saved position, and returns that position.
+// Whether a position counts, given the `returns` that came with it.
+fn Job.counts(self, worker: Int, returns: Int?) -> Bool {
+  not @plan.has_dropped_out(worker) and returns == returns_of(@plan, worker)
+}
+
+// Returns where a survivor stands, and keeps its results up to there.
 fn Job.collect(edit self, worker: Int) -> Int {
-  saved = @machines[worker].saved
+  machine = @machines.first_where(each => {
+    each.worker == worker and @counts(worker, each.saved.returns)
+  })
+
+  saved = machine?.saved else {
+    return @plan.dropouts.last_where(lost => lost.worker == worker)?.finished else 0
+  }
+
   @results[worker].truncate(saved.position - saved.results.size)
   @results[worker].extend(saved.results)
   saved.position
@@ -129,13 +165,16 @@ pub fn Job.drop_out(edit self, worker: Int) -> List<Takeover> {
   @plan.drop_out(worker, finished)
 }
 
-pub fn Job.bring_back(edit self, worker: Int) { _ = @plan.bring_back(worker) }
+pub fn Job.bring_back(edit self, machine: Int) {
+  @named[@plan.history.size] = machine
+  _ = @plan.bring_back(@machines[machine].worker)
+}
 
 // Rebalances with those of the reports that may be used, if any has a speed. Returns those used.
-pub fn Job.rebalance(edit self, arrived: [Report]) -> List<Report> {
-  usable = arrived.filter(report => not @plan.has_dropped_out(report.worker))
-  if usable.all(report => report.speed == 0) { return [] }
-  _ = @plan.rebalance(usable)
+pub fn Job.rebalance(edit self, arrived: [Message]) -> List<Message> {
+  usable = arrived.filter(each => @counts(each.report.worker, each.returns))
+  if usable.all(each => each.report.speed == 0) { return [] }
+  _ = @plan.rebalance(usable.map(each => each.report))
   usable
 }
 

@@ -1,9 +1,9 @@
 // Checks that README.md's steps leave one result for each pair, however late the news comes.
 
-import allpairs { Dropout, Report }
+import allpairs { Dropout }
 import random
 
-import ./job { Job }
+import ./job { Job, Message }
 
 // Worker 2 is given up for lost after 120 pairs, and doesn't know it.
 fn job_with_lost_worker() -> Job {
@@ -42,30 +42,48 @@ test "a report that a lost machine sent is never used" {
   job.work(2, 50)
   fresh = [job.report(0, ahead: 0, speed: 1), job.report(2, ahead: 0, speed: 1)]
   expect job.rebalance([late] + fresh) == fresh
-  expect fresh.map(each => each.position) == [445, 170]
+  expect fresh.map(each => each.report.position) == [445, 170]
   expect job.plan.pair_count(2) == 195 and job.plan.pair_count(0) == 470
   expect job.rebalance([late]).is_empty()
   job.expect_clean_finish()
 }
 
+test "a lost machine that catches up doesn't take over from its replacement" {
+  var job = job_with_lost_worker()
+  spare = job.add_machine(2)
+  job.bring_back(spare)
+  _ = job.drop_out(1)
+  for machine in [spare, 2] { job.catch_up(machine) }
+  job.work(spare, 30)
+  job.work(2)
+  for machine in [spare, 2] { job.save(machine) }
+
+  _ = job.drop_out(2)
+  expect job.plan.dropouts.last() == Dropout { worker: 2, finished: 150 }
+  job.expect_clean_finish()
+}
+
 // Anything may happen next. A report may arrive at any time after it's sent.
 fn run_at_random(worker_count: Int, seed: Int) {
-  var job = Job.new(24, worker_count), rng = random.new(seed), sent = List<Report>()
+  var job = Job.new(24, worker_count), rng = random.new(seed), sent = List<Message>()
   for _ in 0..600 {
-    worker = rng.below(worker_count)
+    workers = job.workers()
+    machine = rng.below(workers.size)
+    worker = workers[machine]
     match rng.below(40) {
       0 | 1 if job.can_lose(worker) => { _ = job.drop_out(worker) }
-      2..=5 if job.plan.has_dropped_out(worker) => job.bring_back(worker)
-      6..=9 if not job.has_promised(worker) => {
-        sent.push(job.report(worker, ahead: rng.below(5), speed: rng.below(4)))
+      2..=4 if job.plan.has_dropped_out(worker) => job.bring_back(machine)
+      5 if job.plan.has_dropped_out(worker) => job.bring_back(job.add_machine(worker))
+      6..=9 if not job.has_promised(machine) => {
+        sent.push(job.report(machine, ahead: rng.below(5), speed: rng.below(4)))
       }
       10..=13 => {
         used = job.rebalance(sent.filter(_ => rng.below(2) == 0))
-        sent.retain(report => not used.has(report))
+        sent.retain(each => not used.has(each))
       }
-      14..=21 => job.catch_up(worker, rng.below(4))
-      22..=27 => job.save(worker)
-      else => job.work(worker, rng.below(4))
+      14..=21 => job.catch_up(machine, rng.below(4))
+      22..=27 => job.save(machine)
+      else => job.work(machine, rng.below(4))
     }
   }
 
