@@ -52,6 +52,11 @@ fn Machine.work(edit self, count: Int) {
 
 fn Machine.save(edit self) { @saved = @progress }
 
+fn Machine.restart(edit self) {
+  @progress = @saved
+  @promise = none
+}
+
 fn Machine.report(edit self, ahead: Int, speed: Int) -> Message {
   position = min(@progress.position + ahead, @plan.pair_count(@worker))
   report = Report { worker: @worker, position, speed }
@@ -116,6 +121,10 @@ pub fn Job.work(edit self, machine: Int, count: Int = 1_000_000) { @machines[mac
 
 pub fn Job.save(edit self, machine: Int) { @machines[machine].save() }
 
+pub fn Job.restart(edit self, machine: Int) { @machines[machine].restart() }
+
+pub fn Job.position(self, machine: Int) -> Int { @machines[machine].progress.position }
+
 pub fn Job.report(edit self, machine: Int, ahead: Int, speed: Int) -> Message {
   @machines[machine].report(ahead, speed)
 }
@@ -176,6 +185,11 @@ pub fn Job.rebalance(edit self, arrived: [Message]) -> List<Message> {
   if usable.all(each => each.report.speed == 0) { return [] }
   _ = @plan.rebalance(usable.map(each => each.report))
   usable
+}
+
+// Tells a machine that no rebalance will use a report.
+pub fn Job.tell_unused(edit self, machine: Int, _message: Message) {
+  @machines[machine].promise = none
 }
 
 // Lets every machine finish, and checks that there's one result for each pair.

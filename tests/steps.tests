@@ -63,6 +63,32 @@ test "a lost machine that catches up doesn't take over from its replacement" {
   job.expect_clean_finish()
 }
 
+test "a promise outlasts a restart" {
+  var job = Job.new(70, 7)
+  job.work(0)
+  job.work(1, 40)
+  job.save(1)
+  mine = job.report(1, ahead: 5, speed: 1)
+  job.restart(1)
+  job.work(1)
+  expect job.position(1) == 45
+
+  is_used = each(true, false)
+  if is_used {
+    _ = job.rebalance([job.report(0, ahead: 0, speed: 1), mine])
+  } else {
+    job.tell_unused(1, mine)
+  }
+
+  for machine in [0, 1] {
+    job.catch_up(machine)
+    job.work(machine)
+  }
+
+  expect (job.position(0), job.position(1)) == if is_used { (495, 195) } else { (345, 345) }
+  job.expect_clean_finish()
+}
+
 // Anything may happen next. A report may arrive at any time after it's sent.
 fn run_at_random(worker_count: Int, seed: Int) {
   var job = Job.new(24, worker_count), rng = random.new(seed), sent = List<Message>()
