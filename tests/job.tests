@@ -96,6 +96,7 @@ pub type Job {
   pub readonly plan: Plan,
   machines: List<Machine>,
   named: Map<Int, Int> = Map(),  // For each return in the history, the machine that takes it up.
+  answered: List<Message> = [],  // The reports that were used or turned down.
   results: List<List<Pair>>,     // What's been kept of each worker's.
 }
 
@@ -181,10 +182,21 @@ pub fn Job.bring_back(edit self, machine: Int) {
 
 // Rebalances with those of the reports that may be used, if any has a speed. Returns those used.
 pub fn Job.rebalance(edit self, arrived: [Message]) -> List<Message> {
-  usable = arrived.filter(each => @counts(each.report.worker, each.returns))
+  usable = Set.of(arrived).keys().filter(each => {
+    @counts(each.report.worker, each.returns) and not @answered.has(each)
+  })
+
   if usable.all(each => each.report.speed == 0) { return [] }
   _ = @plan.rebalance(usable.map(each => each.report))
+  @answered.extend(usable)
   usable
+}
+
+// Decides that no rebalance will use a report. Returns false if it's too late for that.
+pub fn Job.turn_down(edit self, message: Message) -> Bool {
+  if @answered.has(message) { return false }
+  @answered.push(message)
+  true
 }
 
 // Tells a machine that no rebalance will use a report.

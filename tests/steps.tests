@@ -77,7 +77,9 @@ test "a promise outlasts a restart" {
   if is_used {
     _ = job.rebalance([job.report(0, ahead: 0, speed: 1), mine])
   } else {
+    expect job.turn_down(mine)
     job.tell_unused(1, mine)
+    expect job.rebalance([mine]).is_empty()
   }
 
   for machine in [0, 1] {
@@ -89,26 +91,33 @@ test "a promise outlasts a restart" {
   job.expect_clean_finish()
 }
 
-// Anything may happen next. A report may arrive at any time after it's sent.
+// Anything may happen next. A message may arrive at any time after it's sent, and more than once.
 fn run_at_random(worker_count: Int, seed: Int) {
-  var job = Job.new(24, worker_count), rng = random.new(seed), sent = List<Message>()
+  var job = Job.new(24, worker_count), rng = random.new(seed)
+  var sent = List<Message>(), turned_down = List<Message>()
   for _ in 0..600 {
     workers = job.workers()
     machine = rng.below(workers.size)
     worker = workers[machine]
-    match rng.below(40) {
+    match rng.below(50) {
       0 | 1 if job.can_lose(worker) => { _ = job.drop_out(worker) }
       2..=4 if job.plan.has_dropped_out(worker) => job.bring_back(machine)
       5 if job.plan.has_dropped_out(worker) => job.bring_back(job.add_machine(worker))
       6..=9 if not job.has_promised(machine) => {
         sent.push(job.report(machine, ahead: rng.below(5), speed: rng.below(4)))
       }
-      10..=13 => {
-        used = job.rebalance(sent.filter(_ => rng.below(2) == 0))
-        sent.retain(each => not used.has(each))
-      }
+      10..=13 => { _ = job.rebalance(sent.filter(_ => rng.below(2) == 0)) }
       14..=21 => job.catch_up(machine, rng.below(4))
       22..=27 => job.save(machine)
+      28..=31 => job.restart(machine)
+      32..=34 if rng.choice(sent.last_items(4)) is some(message) => {
+        if job.turn_down(message) { turned_down.push(message) }
+      }
+      35..=37 => {
+        if rng.choice(turned_down.filter(each => each.report.worker == worker)) is some(message) {
+          job.tell_unused(machine, message)
+        }
+      }
       else => job.work(machine, rng.below(4))
     }
   }
@@ -116,6 +125,6 @@ fn run_at_random(worker_count: Int, seed: Int) {
   job.expect_clean_finish()
 }
 
-test "each pair has one result, whatever the lost machines go on to do" {
+test "each pair has one result, whatever restarts, returns and late messages there are" {
   run_at_random(each(2, 3, 7), each(1..=40))
 }
