@@ -19,7 +19,7 @@ None.
 13. A rebalance never moves a pair that's before a reported position, or changes a worker that didn't report.
 14. A rebalance lists each worker that changed, once and in order, with exactly the pairs and blocks that it gained or lost.
 15. A return changes nobody's walk, and no other worker's blocks. It's allowed exactly when the worker is dropped out at that moment, and one that's refused changes nothing.
-16. Workers that follow README.md's steps have every pair's result kept exactly once, whatever returns and late reports there are. A position counts only if the worker made it after it learned of its latest return.
+16. Workers that follow README.md's steps have every pair's result kept exactly once, whatever restarts, returns and late reports there are. A position counts only if the worker made it after it learned of its latest return, and a promise outlasts a restart. The plan can't check either, and README.md has to say so.
 
 ## Other rules
 - The item count stops at 2^32 - 1, so that the number of pairs fits in an Int. The worker count stops at 1,000,000, so that a new plan takes at most about 90 MB.
@@ -29,7 +29,7 @@ None.
 - A worker that's dropped out can't report or drop out again until it comes back. It keeps its finished pairs only if the caller says how many there are, and then still owns and walks them. Its list of blocks stays as it was while it's out.
 - A worker comes back as a survivor like any other, any number of times. So by rule 7 it holds its pattern's blocks and those that its finished pairs read, and no longer any others that it had.
 - The last survivor can drop out only if it has finished its whole walk. A worker can come back even if all of them are out.
-- Heirs are chosen by how many pairs they've inherited. Only pairs that a worker got by a dropout, and has had ever since, count. One that comes back has had its finished pairs all along, so those count just as they did before it left. Reported positions and speeds aren't considered, so a worker that reported speed 0 can be an heir.
+- Heirs are chosen by how many pairs they've inherited. Only pairs that a worker got by a dropout, and has had ever since, count. One that comes back has had its finished pairs all along, so those count just as they did before it left. Reported positions and speeds aren't considered, so a worker that reported speed 0 can be an heir. README.md has to say to retire a machine by dropping it out.
 - A share is in proportion to speed. Of the shares that aren't whole, those of workers that already have more than their share are rounded up first, and the lowest numbers break ties.
 - The plan's history lists a rebalance's reports in order of worker, and lists an accepted rebalance even if it moved nothing. It lists each return in its place, and the list of dropouts keeps every accepted dropout, so a worker can be in it more than once.
 - If a list of reports has several faults, the refusal may name any one of them.

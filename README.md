@@ -49,15 +49,20 @@ A call that's refused fails with a `Problem`, and changes nothing.
 **A plan doesn't need to be sent or saved.** Each machine makes its own from the two counts, and repeats the calls in `history` in the same order, so have one machine decide that order. They all need the same version of this package. A Walk that was made before a dropout doesn't grow, so an heir makes a new one from its position.
 
 ## Running a job
-A position is just a number, so the plan can't tell that one is stale. **It can't check this rule, and if it's broken, pairs are skipped or compared twice with no warning:**
+A position is just a number, so the plan can't tell that one is stale. **It can't check these two rules, and if they're broken, pairs are skipped or compared twice with no warning:**
 
 - **A position counts, whether saved or reported, only if the worker made it after it learned of its latest return.** With no such position, the worker stands where its latest dropout left it.
+- **A promise outlasts a restart.** A report is a promise not to pass a position. The worker saves it before sending the report, and keeps it until it has repeated the rebalance that used the report, or is told that none will.
 
-The steps here and in the next two sections keep to that. They allow for a machine that goes on working, saving and reporting after it was given up for lost.
+The steps here and in the next two sections keep to those. They allow for workers that restart at any moment, messages that arrive late or twice, and a machine that goes on working, saving and reporting after it was given up for lost.
 
 **Saving.** Each machine saves these in one write, to a place that no other machine writes:
 - Its position, and its results up to there.
 - `returns`, which says how many times its worker had come back when the machine took it up. It's 0 at the start of the job, and is only set again as "Bringing a worker back" says. A replacement has none until then, and does no work.
+- `entries`, which is how many entries of `history` it has repeated.
+- Its promise, if it has one, and how many reports it has made.
+
+**Restarting.** The machine goes back to what it last saved. It rebuilds its plan from the first `entries` of the history, loads its `blocks`, and makes a walk from its position. Those entries don't end its promise or start it afresh, since it has acted on them already. If it has a promise, it keeps to it, and sends that report again. It takes any later entries as new.
 
 A machine stops when it repeats its own worker's dropout. It only works while its plan has that worker as a survivor, with as many returns as its own `returns`.
 
@@ -70,24 +75,32 @@ A job ends when its slowest worker does, so `rebalance` moves pairs from the end
 
 **A Walk that was made earlier doesn't shrink,** so a worker that carried on with one would compare pairs that are now somebody else's. That's why a reported position is a promise not to pass it:
 
-1. The worker reports a position at or a little ahead of where it is, along with its `returns`, and works up to it at most.
-2. The deciding machine gathers the reports. Just before it calls `rebalance`, it throws away those of workers that are out, and those whose positions don't count. It sends everybody the new entry of `history`, and uses each report once.
-3. The worker repeats the history up to the rebalance that has its report. It fetches and releases its blocks, and makes a new walk from where it really is. Only then may it pass the position.
+1. The worker picks a position at or a little ahead of where it is, and saves that report as its promise. Only then does it send the report, along with its `returns` and a number that's one more than its last report's. It works up to the position at most, and makes no other report while it has a promise.
+2. The deciding machine gathers the reports. Just before it calls `rebalance`, it throws away those of workers that are out, and those whose positions don't count. It sends everybody the new entry of `history`.
+3. The worker repeats the history up to the next rebalance that has a report of its own. It fetches and releases its blocks, and makes a new walk from where it really is. Only then does its promise end.
 
-If the call is refused, or a report isn't used, tell the worker, so that it can carry on.
+If the call is refused, or a report won't be used, the deciding machine tells the worker so, and names the report by its `returns` and its number. That ends the promise for that report, and for no other. The deciding machine answers each report in just one of the two ways, and saves that before it tells anybody. If the report arrives again, it isn't used, and gets the same answer.
+
+To retire a machine, drop its worker out. One that only reported speed 0 can still be an heir, and if it has been turned off, those pairs wait.
 
 ```stet
 import you/allpairs { Plan, Report }
 
+// A machine saves this with its results.
+data Saved { returns: Int = 0, entries: Int = 0, position: Int, reports: Int = 0, promise: Report? }
+
 fn main() {
   var plan = Plan.new(70, 7)
 
-  // This is worker 1, which has compared 40 pairs. It promises to stop after 5 more.
-  var walk = plan.walk(1, from: 40)
-  mine = Report { worker: 1, position: min(walk.position + 5, plan.pair_count(1)), speed: 1 }
+  // This is worker 1, which has compared 40 pairs. It promises to stop after 5 more, and saves that
+  // before it sends the report.
+  mine = Report { worker: 1, position: min(40 + 5, plan.pair_count(1)), speed: 1 }
+  var saved = Saved { position: 40, reports: 1, promise: mine }
 
-  // It keeps working while it waits. Test the position before calling `next`, which passes a pair.
-  while walk.position < mine.position and walk.next() is some(pair) {
+  // It keeps working while it waits, and this is just as right after a restart. Test the position
+  // before calling `next`, which passes a pair.
+  var walk = plan.walk(1, from: saved.position)
+  while walk.position != saved.promise?.position and walk.next() is some(pair) {
     Console.print("compare {pair.first} with {pair.second}")
   }
 
@@ -99,8 +112,9 @@ fn main() {
     for block in change.blocks_to_fetch { Console.print("load {block.start}..{block.end}") }
   }
 
-  // The old walk would still go on to 345.
-  walk = plan.walk(1, from: walk.position)
+  // That entry used its report, so the promise ends. The old walk would still go on to 345.
+  saved = Saved { ..saved, entries: plan.history.size, position: walk.position, promise: none }
+  walk = plan.walk(1, from: saved.position)
   while walk.next() is some(pair) { Console.print("compare {pair.first} with {pair.second}") }
   Console.print("worker 1 stops after {walk.position} pairs")
 }
@@ -120,7 +134,7 @@ When a lost machine returns or is replaced, `bring_back` makes its number a surv
 ```stet
 import you/allpairs { Plan, Report }
 
-// A machine saves this with its results.
+// This is the part of what a machine saves that the deciding machine reads.
 data Saved { returns: Int, position: Int }
 
 fn returns_of(plan: Plan, worker: Int) -> Int {
@@ -147,7 +161,8 @@ fn main() {
   for block in blocks { Console.print("load {block.start}..{block.end}") }
   saved = Saved { returns: returns_of(plan, 2), position: finished }
 
-  // It sends this with its `returns`. Worker 1 is just as fast, and promises to stop at 145.
+  // It saves this as its promise, and sends it with its `returns`, so that it counts. Worker 1 is
+  // just as fast, and promises to stop at 145.
   mine = Report { worker: 2, position: saved.position, speed: 1 }
   var reports: List<Report> = [Report { worker: 1, position: 145, speed: 1 }]
   if saved.returns == returns_of(plan, 2) { reports.push(mine) }
@@ -256,6 +271,6 @@ The proofs take Stet's standard library as given, and say nothing about time or 
 - That every count with a perfect cover gets it, that the searched and the perfect covers are the smallest possible, that loads are even, and that heirs are chosen as described above, including which pairs count as inherited.
 - That a rebalance fetches few blocks.
 - That a rebalance of 1,000 workers takes under a second. That's only tested for a plan's first nine rebalances, with every position at 0. Many rebalances near the end of a job can take seconds each, as REVIEWS.md shows.
-- That the steps above leave one result for each pair. They're run in random orders, with reports that arrive late, and with lost or replaced machines that go on working, saving and reporting. That doesn't cover a machine that restarts after making a report.
+- That the steps above leave one result for each pair. They're run in random orders, with workers that restart at any moment, messages that arrive late or twice, and lost or replaced machines that go on working, saving and reporting. The deciding machine never restarts in those tests.
 - That a program which imports the package can be released. test/importer.sh proves and runs the three examples in a project of its own. slow/importer.sh releases them, and tries the proofs for each method alone. `stet test --scripts` doesn't run that one, so run it after a change.
 - That the same calls give the same plan, whatever the order of the reports, and from one version to the next. The tests compare with recorded results: the covers of the counts above, the heirs of some dropouts for each count from 4 to 200, and a few mixes with rebalances and returns. The compiler checks that `Plan.new`, `drop_out`, `rebalance` and `bring_back` read no clock, random source or other port.

@@ -415,7 +415,8 @@ pub fn Plan.bring_back(edit self, worker: Int) -> List<Block> fails Problem uses
 // returns how each one changed, in order of worker. The order of the reports doesn't matter.
 //
 // A Walk that was made earlier doesn't shrink or grow. So each reporting worker has to make a new
-// one before it passes the position that it reported.
+// one before it passes the position that it reported, even if it restarts. The plan can't check
+// that, or that a report was made after the worker learned of its latest return.
 pub fn Plan.rebalance(edit self, reports: [Report]) -> List<Change> fails Problem uses nothing {
   claim never panics
   claim terminates

@@ -3,30 +3,26 @@
 
 import allpairs { Block, Event, Pair, Plan, Report, Takeover }
 
-import ./rules { holds }
+import ./rules { holds, repeated }
 
 // What a machine saves, all in one write.
 data Progress {
   returns: Int?,  // A replacement has none until it takes its worker up.
+  entries: Int = 0,
   position: Int = 0,
   results: List<Pair> = [],  // For the pairs just before the position.
+  report_count: Int = 0,
+  promise: Message? = none,
 }
 
 // A report, as it's sent.
-pub data Message { report: Report, returns: Int? }
+pub data Message { report: Report, returns: Int?, number: Int }
 
 fn returns_of(plan: Plan, worker: Int) -> Int {
   plan.history.count(event => event == :comeback(worker))
 }
 
-type Machine {
-  worker: Int,
-  plan: Plan,
-  loaded: List<Block>,
-  progress: Progress,
-  saved: Progress,
-  promise: Report? = none,
-}
+type Machine { worker: Int, plan: Plan, loaded: List<Block>, progress: Progress, saved: Progress }
 
 fn Machine.new(worker: Int, take plan: Plan, returns: Int?) -> Machine {
   progress = Progress { returns }
@@ -41,7 +37,7 @@ fn Machine.work(edit self, count: Int) {
   if not @is_working() { return }
   var walk = @plan.walk(@worker, from: @progress.position)
   for _ in 0..count {
-    if walk.position == @promise?.position { break }
+    if walk.position == @progress.promise?.report.position { break }
     pair = walk.next() else break
     expect holds(@loaded, pair.first) and holds(@loaded, pair.second)
     @progress.results.push(pair)
@@ -54,14 +50,18 @@ fn Machine.save(edit self) { @saved = @progress }
 
 fn Machine.restart(edit self) {
   @progress = @saved
-  @promise = none
+  @plan = repeated(@plan, @saved.entries)
+  @loaded = @plan.blocks(@worker)
 }
 
 fn Machine.report(edit self, ahead: Int, speed: Int) -> Message {
   position = min(@progress.position + ahead, @plan.pair_count(@worker))
   report = Report { worker: @worker, position, speed }
-  @promise = report
-  Message { report, returns: @progress.returns }
+  @progress.report_count += 1
+  message = Message { report, returns: @progress.returns, number: @progress.report_count }
+  @progress.promise = message
+  @save()
+  message
 }
 
 // `is_named` says whether the entry is a return that was sent out with this machine's name.
@@ -79,25 +79,29 @@ fn Machine.repeat(edit self, event: Event, is_named: Bool) {
         @loaded.extend(change.blocks_to_fetch)
       }
 
-      if reports.any(report => report.worker == @worker) { @promise = none }
+      if reports.any(report => report.worker == @worker) { @progress.promise = none }
     }
     :comeback(back) => {
       blocks = @plan.bring_back(back)
-      if not is_named { return }
-      @loaded = blocks
-      @progress = Progress { returns: returns_of(@plan, back), position: @plan.pair_count(back) }
-      @promise = none
+      if is_named {
+        @loaded = blocks
+        @progress = Progress { returns: returns_of(@plan, back), position: @plan.pair_count(back) }
+      }
     }
   }
+
+  @progress.entries = @plan.history.size
 }
+
+type Answer = used | turned_down
 
 // The deciding machine, and the others. Each worker starts on the machine with its number.
 pub type Job {
   pub readonly plan: Plan,
   machines: List<Machine>,
   named: Map<Int, Int> = Map(),  // For each return in the history, the machine that takes it up.
-  answered: List<Message> = [],  // The reports that were used or turned down.
-  results: List<List<Pair>>,     // What's been kept of each worker's.
+  answers: Map<Message, Answer> = Map(),
+  results: List<List<Pair>>,  // What's been kept of each worker's.
 }
 
 pub fn Job.new(item_count: Int, worker_count: Int) -> Job {
@@ -130,7 +134,8 @@ pub fn Job.report(edit self, machine: Int, ahead: Int, speed: Int) -> Message {
   @machines[machine].report(ahead, speed)
 }
 
-pub fn Job.has_promised(self, machine: Int) -> Bool { @machines[machine].promise is not none }
+// The report that a machine is waiting to hear about.
+pub fn Job.promise(self, machine: Int) -> Message? { @machines[machine].progress.promise }
 
 // Repeats up to `count` more entries of the history.
 pub fn Job.catch_up(edit self, machine: Int, count: Int = 1_000_000) {
@@ -183,25 +188,23 @@ pub fn Job.bring_back(edit self, machine: Int) {
 // Rebalances with those of the reports that may be used, if any has a speed. Returns those used.
 pub fn Job.rebalance(edit self, arrived: [Message]) -> List<Message> {
   usable = Set.of(arrived).keys().filter(each => {
-    @counts(each.report.worker, each.returns) and not @answered.has(each)
+    @counts(each.report.worker, each.returns) and not @answers.has(each)
   })
 
   if usable.all(each => each.report.speed == 0) { return [] }
   _ = @plan.rebalance(usable.map(each => each.report))
-  @answered.extend(usable)
+  for message in usable { @answers[message] = :used }
   usable
 }
 
 // Decides that no rebalance will use a report. Returns false if it's too late for that.
 pub fn Job.turn_down(edit self, message: Message) -> Bool {
-  if @answered.has(message) { return false }
-  @answered.push(message)
-  true
+  @answers.get_or_insert(message, :turned_down) == :turned_down
 }
 
 // Tells a machine that no rebalance will use a report.
-pub fn Job.tell_unused(edit self, machine: Int, _message: Message) {
-  @machines[machine].promise = none
+pub fn Job.tell_unused(edit self, machine: Int, message: Message) {
+  if @promise(machine) == message { @machines[machine].progress.promise = none }
 }
 
 // Lets every machine finish, and checks that there's one result for each pair.
@@ -209,8 +212,8 @@ pub fn Job.expect_clean_finish(edit self) {
   for machine in 0..@machines.size {
     @catch_up(machine)
 
-    // It's told that no rebalance will use its report.
-    @machines[machine].promise = none
+    // It sends its report again, and no rebalance is left to use it.
+    if @promise(machine) is some(message) and @turn_down(message) { @tell_unused(machine, message) }
     @work(machine)
     @save(machine)
   }

@@ -46,10 +46,10 @@ pub fn pair_counts(plan: Plan) -> List<Int> {
   List.filled_by(plan.worker_count(), at => at).map(worker => plan.pair_count(worker))
 }
 
-// What another machine would make of the plan's history.
-pub fn repeated(plan: Plan) -> Plan {
+// What another machine would make of the plan's history, or of just its first entries.
+pub fn repeated(plan: Plan, entries: Int? = none) -> Plan {
   var rebuilt = Plan.new(plan.item_count(), plan.worker_count())
-  for event in plan.history {
+  for event in plan.history[..entries else plan.history.size] {
     match event {
       :dropout(lost) => { _ = rebuilt.drop_out(lost.worker, lost.finished) }
       :rebalance(given) => { _ = rebuilt.rebalance(given) }

@@ -1,5 +1,6 @@
-// Runs a job the way that README.md says to. Each worker has its own plan, and they compare pairs,
-// report and catch up with the history in any order, while others rebalance, drop out or return.
+// Runs a job in which nothing is late or restarts, so that no pair may even be compared twice. Each
+// worker has its own plan, and they compare pairs, report and catch up with the history in any
+// order, while others rebalance, drop out or return. tests/steps.tests has the harder jobs.
 
 import allpairs { Block, Dropout, Event, Pair, Plan, Report, Walk }
 import random

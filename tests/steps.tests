@@ -1,4 +1,4 @@
-// Checks that README.md's steps leave one result for each pair, however late the news comes.
+// Checks that README.md's steps leave one result for each pair, whatever goes wrong.
 
 import allpairs { Dropout }
 import random
@@ -91,6 +91,23 @@ test "a promise outlasts a restart" {
   job.expect_clean_finish()
 }
 
+test "the answer to an earlier report doesn't end a promise, even to stop at the same place" {
+  var job = Job.new(70, 7)
+  earlier = job.report(1, ahead: 5, speed: 1)
+  expect job.turn_down(earlier)
+  job.tell_unused(1, earlier)
+
+  _ = job.rebalance([job.report(1, ahead: 5, speed: 1)])
+  job.catch_up(1)
+  _ = job.report(1, ahead: 5, speed: 1)
+  job.restart(1)
+  job.tell_unused(1, earlier)
+  job.catch_up(1)
+  job.work(1)
+  expect job.position(1) == 5
+  job.expect_clean_finish()
+}
+
 // Anything may happen next. A message may arrive at any time after it's sent, and more than once.
 fn run_at_random(worker_count: Int, seed: Int) {
   var job = Job.new(24, worker_count), rng = random.new(seed)
@@ -103,8 +120,8 @@ fn run_at_random(worker_count: Int, seed: Int) {
       0 | 1 if job.can_lose(worker) => { _ = job.drop_out(worker) }
       2..=4 if job.plan.has_dropped_out(worker) => job.bring_back(machine)
       5 if job.plan.has_dropped_out(worker) => job.bring_back(job.add_machine(worker))
-      6..=9 if not job.has_promised(machine) => {
-        sent.push(job.report(machine, ahead: rng.below(5), speed: rng.below(4)))
+      6..=9 => {
+        sent.push(job.promise(machine) else job.report(machine, rng.below(5), speed: rng.below(4)))
       }
       10..=13 => { _ = job.rebalance(sent.filter(_ => rng.below(2) == 0)) }
       14..=21 => job.catch_up(machine, rng.below(4))
