@@ -202,6 +202,8 @@ A walk takes about 2 ns a pair, and `owner` well under a microsecond. Time and m
 
 Those are for rulers. A searched cover takes up to 15 ms, and a perfect one can take 20 times as long as a ruler. Each dropout adds about 110 bytes for every worker in the plan, and makes the next one slower. Losing 100 of 1,000 workers takes 60 ms in all, but losing 1,000 of 10,000 takes 35 s and 1 GB, on each machine that has the plan. After one dropout, `bring_back` takes 0.02 ms with 1,000 workers, and 50 ms with 1,000,000.
 
+Rebalancing all of 1,000 workers takes under a second on a machine as fast as the one behind these figures. **The yardstick is a walk, which takes 2 ns a pair there.** To try yours, add up the 45 million pairs of `Plan.new(300_000, 1000).walk(1)` in a program from `stet build`. If that takes 4 ns a pair, because the machine is slower or busy, allow two seconds.
+
 These are for one `rebalance` of a new plan with 2^32 - 1 items, with every position at 0. The memory is the whole program's peak, and slow/measure.stet repeats any row.
 
 | Workers | Reporting | Speeds | Time | Memory | Blocks at the start | Fetched by a worker that gains: mean, most |

@@ -23,21 +23,39 @@ fn reports_for(speeds: [Int]) -> List<Report> {
   })
 }
 
-// Other scripts run at the same time, so a slow rebalance gets two more tries.
+// README.md's yardstick: how many times longer than 2 ns a pair a walk takes just now.
+fn slowness() -> F64 {
+  plan = Plan.new(300_000, 1000)
+  var checksum = 0
+  start = Clock.monotonic()
+  for pair in plan.walk(1) { checksum += pair.first ^ pair.second }
+  nanoseconds = (Clock.monotonic() - start).float_seconds() * 1e9 / F64(plan.pair_count(1))
+
+  // Printing the checksum keeps the compiler from leaving out the walk.
+  Console.print("a walk takes {nanoseconds.to_fixed(1)} ns a pair (checksum {checksum})")
+  nanoseconds / 2.0
+}
+
+// The limit stretches in proportion on a machine that's slower than the yardstick, or is busy.
+fn is_within(time: Duration, limit: Duration) -> Bool {
+  time < limit or time.float_seconds() < limit.float_seconds() * slowness()
+}
+
+// Other scripts start and stop at any time, so a slow rebalance gets two more tries.
 fn rebalance_in_time(edit plan: Plan, reports: [Report]) -> List<Change> {
   for _ in 0..3 {
     var changed = copy plan
     start = Clock.monotonic()
     changes = changed.rebalance(reports)
     time = Clock.monotonic() - start
-    Console.print("{plan.item_count()} items: {time}")
-    if time < 1s {
+    Console.print("{plan.item_count()} items, entry {changed.history.size}: {time}")
+    if is_within(time, 1s) {
       plan = changed
       return changes
     }
   }
 
-  panic("a rebalance took a second or more")
+  panic("a rebalance took too long")
 }
 
 fn main() {
