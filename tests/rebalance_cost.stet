@@ -1,7 +1,7 @@
-// Checks that rebalancing all of 1,000 workers takes under a second, and fetches few blocks.
-// test/rebalance_cost.sh runs it.
+// Checks that rebalancing all of 1,000 workers takes under a second, fetches few blocks, and leaves
+// `owner` quick. test/rebalance_cost.sh runs it.
 
-import allpairs { Change, Plan, Report }
+import allpairs { Change, Pair, Plan, Report }
 
 // The worker with each remainder has that speed. They're applied to one plan in this order, so that
 // most of them start from a plan that's far from where it has to go.
@@ -58,7 +58,62 @@ fn rebalance_in_time(edit plan: Plan, reports: [Report]) -> List<Change> {
   panic("a rebalance took too long")
 }
 
-fn main() {
+// Times `owner` on the last pair of each walk, since those have moved the most.
+fn find_owners_in_time(plan: Plan) {
+  var last_pairs = List<(Int, Pair)>()
+  for worker in 0..1000 {
+    for pair in plan.walk(worker, from: max(plan.pair_count(worker) - 1, 0)) {
+      last_pairs.push((worker, pair))
+    }
+  }
+
+  for _ in 0..3 {
+    start = Clock.monotonic()
+    for (worker, pair) in last_pairs {
+      if plan.owner(pair.first, pair.second) != worker { panic("a pair has the wrong owner") }
+    }
+
+    time = Clock.monotonic() - start
+    Console.print("{last_pairs.size} owners: {time}")
+    if is_within(time, 3us * last_pairs.size) { return }
+  }
+
+  panic("finding an owner took too long")
+}
+
+// Everybody has finished but worker 0, which has some pairs left.
+fn positions_near_the_end(plan: Plan, left: Int) -> List<Int> {
+  var positions = List<Int>()
+  for worker in 0..1000 { positions.push(plan.pair_count(worker)) }
+  positions[0] -= left
+  positions
+}
+
+// Returns the lengths of the first and the last worker's walks, after 100 rebalances.
+fn share_a_straggler(item_count: Int, left: Int) -> (Int, Int) {
+  var plan = Plan.new(item_count, 1000), positions = positions_near_the_end(plan, left)
+  for round in 1..=100 {
+    reports = List.filled_by(1000, worker => {
+      Report { worker, position: positions[worker], speed: 90 + worker * round * 7919 % 1009 % 21 }
+    })
+
+    _ = rebalance_in_time(edit plan, reports)
+    for report in reports { positions[report.worker] += report.speed }
+  }
+
+  find_owners_in_time(plan)
+  (plan.pair_count(0), plan.pair_count(999))
+}
+
+fn check_stragglers() {
+  if share_a_straggler(10_000_000, 100_000_000) != (49_900_085_029, 50_000_095_945)
+      or share_a_straggler(4_294_967_295, 10_000_000_000_000)
+        != (9_213_380_990_523_690, 9_223_382_406_577_829) {
+    panic("a straggler's pairs were shared out wrongly")
+  }
+}
+
+fn check_speed_patterns() {
   for item_count in [0, 500, 1500, 4_294_967_295] {
     var plan = Plan.new(item_count, 1000)
     for at, speeds in speed_patterns {
@@ -74,4 +129,9 @@ fn main() {
     _ = rebalance_in_time(edit plan, reports_for(List.filled_by(1000, at => Int(at == 0))))
     _ = rebalance_in_time(edit plan, reports_for([1]))
   }
+}
+
+fn main() {
+  check_speed_patterns()
+  check_stragglers()
 }
