@@ -2,6 +2,7 @@
 // `owner` quick. test/rebalance_cost.sh runs it.
 
 import allpairs { Change, Pair, Plan, Report }
+import random
 
 // The worker with each remainder has that speed. They're applied to one plan in this order, so that
 // most of them start from a plan that's far from where it has to go.
@@ -113,6 +114,47 @@ fn check_stragglers() {
   }
 }
 
+type Speeds = within_10 | within_1000_times | powers_of_two | half_idle | one_working
+
+// The chosen worker never has speed 0.
+fn Speeds.of(self, is_chosen: Bool, edit rng: random.Rng) -> Int {
+  match self {
+    :within_10 => 90 + rng.below(21)
+    :within_1000_times => 1 + rng.below(1000)
+    :powers_of_two => 1 << rng.below(32)
+    :half_idle => if is_chosen { 1 } else { rng.below(2) * (1000 + rng.below(1000)) }
+    :one_working => Int(is_chosen)
+  }
+}
+
+fn drawn_reports(positions: [Int], edit rng: random.Rng) -> List<Report> {
+  speeds = Speeds.all[rng.below(Speeds.all.size)]
+  chosen = rng.below(1000)
+  var reports = List<Report>()
+  for worker, position in positions {
+    reports.push(Report { worker, position, speed: speeds.of(worker == chosen, edit rng) })
+  }
+
+  reports
+}
+
+// Any kind of speeds may follow any other, while the workers creep through the last pairs of a job.
+// Those are in one tile, or in a few, or in all of a walk's, and are cut ever finer.
+fn check_drawn_endings() {
+  for seed, left in [9_000_000_000_000, 50_000_000_000_000, 9_000_000_000_000_000] {
+    var plan = Plan.new(4_294_967_295, 1000), rng = random.new(seed)
+    var positions = positions_near_the_end(plan, left)
+    for _ in 0..100 {
+      _ = rebalance_in_time(edit plan, drawn_reports(positions, edit rng))
+      for worker, position in copy positions {
+        positions[worker] = min(position + rng.below(100), plan.pair_count(worker))
+      }
+    }
+
+    find_owners_in_time(plan)
+  }
+}
+
 fn check_speed_patterns() {
   for item_count in [0, 500, 1500, 4_294_967_295] {
     var plan = Plan.new(item_count, 1000)
@@ -133,5 +175,6 @@ fn check_speed_patterns() {
 
 fn main() {
   check_speed_patterns()
+  check_drawn_endings()
   check_stragglers()
 }
