@@ -4,6 +4,8 @@
 
 import allpairs { Plan, Report }
 
+import ./rules { pair_counts }
+
 type Fingerprint { value: Int = 0 }
 
 fn Fingerprint.add(edit self, numbers: [Int]) {
@@ -151,4 +153,37 @@ test after_comebacks {
   200, 16  => 353_279_911
   300, 91  => 302_509_682
   450, 100 => 520_271_994
+}
+
+// The last pairs of one walk are shared out again and again, so a few tiles are cut into many runs,
+// some of which fit a worker's room and some of which don't.
+fn after_long_ending(item_count: Int, worker_count: Int, left: Int) -> Int {
+  var plan = Plan.new(item_count, worker_count), print = Fingerprint {}
+  var positions = pair_counts(plan)
+  positions[0] -= left
+  for round in 1..=30 {
+    reports = List.filled_by(worker_count, worker => {
+      speed = Int(worker == round % worker_count) + worker * round * 7919 % 1009 % (1 + round % 7)
+      Report { worker, position: positions[worker], speed }
+    })
+
+    for change in plan.rebalance(reports) {
+      print.add([change.worker, change.pairs_gained, change.pairs_lost])
+      print.add((change.blocks_to_fetch + change.blocks_to_release).map(block => block.index))
+    }
+
+    for report in reports {
+      positions[report.worker] = min(report.position + round % 2, plan.pair_count(report.worker))
+    }
+  }
+
+  for worker in 0..worker_count { print.add_walk(plan, worker) }
+  print.value
+}
+
+test after_long_ending {
+  300, 7, 1500  => 388_332_776
+  400, 16, 4000 => 692_763_234
+  600, 40, 4000 => 272_082_550
+  900, 70, 5000 => 713_295_570
 }
