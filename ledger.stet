@@ -7,6 +7,7 @@ part proofs/ledger
 
 import ./blocks { Count }
 import ./layout { Layout, own_runs_have_each_pair_once, tile_is_dealt }
+import ./owners { Owners }
 import ./run {
   Run, distinct_pairs_are_limited, locate, pairs_in, runs_list_each_pair_once, split, total_size,
 }
@@ -15,8 +16,7 @@ import ./tile { Pair, Tile, pairs_among }
 pub type Ledger {
   pub readonly layout: Layout,
   pub readonly shares: List<Share>,  // One for each worker.
-  // What has been handed over from each tile, oldest first.
-  handovers: Map<Tile, List<Handover>>,
+  owners: Map<Tile, Owners>,         // For each tile from which anything has been handed over.
   // For a worker that has come back, or that a rebalance has changed, which of its stored runs
   // weren't inherited. Those past the end of the list were. This is kept out of Share, so that
   // other plans don't pay for it.
@@ -34,7 +34,6 @@ pub type Ledger {
 
 pub data Share {
   has_dropped_out: Bool = false,
-  has_ever_come_back: Bool = false,
   // How many of its own tiles, counted from the last, it has lost in whole or in part. A dropout
   // leaves this as it was, and after a return they all count as cut.
   tiles_cut: u32 = 0,
@@ -55,7 +54,7 @@ pub fn Ledger.new(take layout: Layout) -> Ledger {
   claim every share in result.shares { not share.has_dropped_out and share.extra_blocks.is_empty() }
 
   shares = List.filled(layout.worker_count(), Share {})
-  ledger = Ledger { layout, shares, handovers: Map() }
+  ledger = Ledger { layout, shares, owners: Map() }
   proof starts_sound(ledger)
   ledger
 }
@@ -129,20 +128,9 @@ pub fn Ledger.owner(self, pair: Pair) -> Count {
   require @layout.has_pair(pair)
 
   slot = @layout.slot_of(pair)
-  handovers = @handovers.get(@layout.tile(slot.worker, slot.distance)) else return slot.worker
-  find_heir(handovers, pair) else slot.worker
-}
-
-fn find_heir(handovers: [Handover], pair: Pair) -> Count? {
-  claim never panics
-  claim terminates
-  claim result == latest_heir(handovers, pair)
-
-  for handover in reverse handovers {
-    if handover.run.has(pair) { return handover.heir }
-  }
-
-  none
+  tile = @layout.tile(slot.worker, slot.distance)
+  owners = @owners.get(tile) else return slot.worker
+  owners.heir_of(tile.index_of(pair)) else slot.worker
 }
 
 // Leaves a worker with just the runs that it has finished, and gives each of its other runs to the
@@ -226,7 +214,6 @@ pub fn Ledger.restore(edit self, worker: Count) {
   needed = @layout.blocks_needed_by(@shares[worker].runs)
   edit share = @shares[worker]
   share.has_dropped_out = false
-  share.has_ever_come_back = true
   share.tiles_cut = u32(@layout.tiles_per_worker())
   share.extra_blocks.retain(block => needed.has(block))
   proof restoring_cuts_nothing(before, self, worker, needed)
@@ -310,8 +297,7 @@ fn Ledger.hand_over(edit self, run: Run, heir: Count, edit gain: Gain, is_inheri
 
   prove @layout.has_pair(run.tile.pair_at(run.start))
   spec before = self
-  forgets = not is_inherited or @shares[heir].has_ever_come_back
-  record(edit @handovers.get_or_insert(run.tile, []), Handover { run, heir }, forgets)
+  @owners.get_or_insert(run.tile, Owners.new()).assign(run.start, run.end, heir)
   if not is_inherited {
     edit uninherited = @uninherited.get_or_insert(heir, [])
     uninherited.grow_to(@shares[heir].runs.size, false)
@@ -328,21 +314,6 @@ fn Ledger.hand_over(edit self, run: Run, heir: Count, edit gain: Gain, is_inheri
 
   proof new_blocks_are_needed(@layout, before.shares[heir], @shares[heir], run)
   proof owners_follow_the_record(before, self, run, heir)
-}
-
-// Rebalances can move a run any number of times, and so can dropouts whose heirs have come back. So
-// those forget its earlier moves.
-fn record(edit handovers: List<Handover>, handover: Handover, forgets: Bool) {
-  claim never panics
-  claim every pair: Pair {
-    latest_heir(handovers, pair)
-      == if handover.run.has(pair) { some(handover.heir) } else { latest_heir(old handovers, pair) }
-  } by {
-    covered_handovers_dont_matter(old handovers, handover.run, pair)
-  }
-
-  if forgets { handovers.retain(each => not handover.run.covers(each.run)) }
-  handovers.push(handover)
 }
 
 // The claims above are written in terms of these definitions, which are never compiled.
@@ -506,7 +477,7 @@ spec fn Ledger.has_new_blocks(self, before: Ledger, worker: Count, blocks: [Coun
 // Whether one worker has lost the end of its walk, and nothing has been done with it yet.
 pub spec fn Ledger.is_after_cut(self, before: Ledger, worker: Count, freed: [Run]) -> Bool {
   identical(@layout, before.layout)
-    and identical(@handovers, before.handovers)
+    and identical(@owners, before.owners)
     and worker < @shares.size
     and (every other in 0..@shares.size {
       other == worker or identical(@shares[other], before.shares[other])
@@ -538,11 +509,6 @@ pub spec fn Ledger.has_grown_by(self, before: Ledger, worker: Count, pair_count:
       @shares[worker].extra_blocks.has(block)
     })
     and if pair_count == 0 { identical(@shares[worker], before.shares[worker]) }
-}
-
-spec fn latest_heir(handovers: [Handover], pair: Pair) -> Count? {
-  last = try handovers.last()
-  if last.run.has(pair) { last.heir } else { latest_heir(handovers[..handovers.size - 1], pair) }
 }
 
 pub spec fn pairs_for(worker: Int, handovers: [Handover]) -> Int {

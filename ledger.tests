@@ -35,13 +35,14 @@ test "a walk is shortened partway through a tile, and the blocks follow the pair
 }
 
 test "a run that moves again and again is only recorded once" {
-  var ledger = Ledger.new(Layout.new(70, 7))
+  var ledger = Ledger.new(Layout.new(70, 7)), records = List<List<Owners>>()
   for _ in 0..5 {
     move(edit ledger, from: 1, length: 195, to: 0)
     move(edit ledger, from: 0, length: 345, to: 1)
+    records.push(ledger.owners.values())
   }
 
-  expect ledger.handovers.values().map(handovers => handovers.size) == [1, 1]
+  expect records[0].size == 2 and records.all(record => record == records[0])
 }
 
 test "only pairs that came by a dropout, and have stayed, are inherited" {
@@ -93,11 +94,12 @@ test "a restored worker's finished pairs are inherited only if they were before"
 }
 
 test "a run that two workers keep leaving to each other is only recorded once" {
-  var ledger = Ledger.new(Layout.new(70, 7))
+  var ledger = Ledger.new(Layout.new(70, 7)), records = List<List<Owners>>()
   for turn in 0..10 {
     leave(edit ledger, turn % 2, length: 0, heir: 1 - turn % 2)
     ledger.restore(turn % 2)
+    if turn % 2 == 1 { records.push(ledger.owners.values()) }
   }
 
-  expect ledger.handovers.values().map(handovers => handovers.size) == List.filled(8, 1)
+  expect records[0].size == 8 and records.all(record => record == records[0])
 }

@@ -14,10 +14,6 @@ pub fn Run.has(self, pair: Pair) -> Bool {
   @tile.has(pair) and @start <= @tile.index_of(pair) < @end
 }
 
-pub fn Run.covers(self, other: Run) -> Bool {
-  @start <= other.start and other.end <= @end and @tile == other.tile
-}
-
 pub fn total_size(runs: [Run]) -> Int {
   proved require pairs_in(runs).size <= Int.max_value()
 

@@ -3,7 +3,7 @@
 part of ledger
 
 proof fn starts_sound(ledger: Ledger) {
-  require ledger.handovers.is_empty()
+  require ledger.owners.is_empty()
   require every share in ledger.shares {
     not share.has_dropped_out and share.tiles_cut == 0 and share.runs.is_empty()
   }
@@ -30,7 +30,7 @@ proof fn starts_sound(ledger: Ledger) {
 
 proof fn leaving_is_accounted_for(before: Ledger, after: Ledger, lost: Count, waiting: [Run]) {
   require before.is_sound(), lost < before.shares.size
-  require identical(after.layout, before.layout), identical(after.handovers, before.handovers)
+  require identical(after.layout, before.layout), identical(after.owners, before.owners)
   require every worker in 0..after.shares.size {
     worker == lost or identical(after.shares[worker], before.shares[worker])
   }
@@ -78,7 +78,7 @@ proof fn shortening_is_a_cut(
   needed: Set<Count>,
   freed: [Run],
 ) {
-  require identical(after.layout, before.layout), identical(after.handovers, before.handovers)
+  require identical(after.layout, before.layout), identical(after.owners, before.owners)
   require worker < before.shares.size, whole <= before.uncut_tiles(worker)
   require every other in 0..after.shares.size {
     other == worker or identical(after.shares[other], before.shares[other])
@@ -118,7 +118,7 @@ proof fn shortening_is_a_cut(
 
 proof fn restoring_cuts_nothing(before: Ledger, after: Ledger, worker: Count, needed: Set<Count>) {
   require before.is_sound(), worker < before.shares.size
-  require identical(after.layout, before.layout), identical(after.handovers, before.handovers)
+  require identical(after.layout, before.layout), identical(after.owners, before.owners)
   require every other in 0..after.shares.size {
     other == worker or identical(after.shares[other], before.shares[other])
   }
@@ -156,29 +156,19 @@ proof fn needed_blocks_are_enough(
   claim after.can_compare(worker, tile)
 }
 
-proof fn covered_handovers_dont_matter(handovers: [Handover], run: Run, pair: Pair) {
-  claim run.has(pair)
-    or latest_heir(handovers.filter(each => not run.covers(each.run)), pair)
-      == latest_heir(handovers, pair)
-
-  if handovers.size > 0 {
-    covered_handovers_dont_matter(handovers[..handovers.size - 1], run, pair)
-  }
-}
-
 proof fn owners_follow_the_record(before: Ledger, after: Ledger, run: Run, heir: Count) {
   require identical(after.layout, before.layout), before.layout.is_dealt(run.tile)
-  require after.handovers.has(run.tile)
+  require after.owners.has(run.tile)
   require every tile: Tile {
-    tile == run.tile or identical(after.handovers.get(tile), before.handovers.get(tile))
+    tile == run.tile or identical(after.owners.get(tile), before.owners.get(tile))
   }
 
-  require every pair: Pair {
-    latest_heir(after.handovers[run.tile], pair)
-      == if run.has(pair) {
+  require every index: Int {
+    after.owners[run.tile].heir_of(index)
+      == if run.start <= index < run.end {
         some(heir)
-      } else if before.handovers.has(run.tile) {
-        latest_heir(before.handovers[run.tile], pair)
+      } else if before.owners.has(run.tile) {
+        before.owners[run.tile].heir_of(index)
       } else {
         none
       }
@@ -191,7 +181,8 @@ proof fn owners_follow_the_record(before: Ledger, after: Ledger, run: Run, heir:
   } by {
     slot = before.layout.slot_of(pair)
     if before.layout.tile(slot.worker, slot.distance) == run.tile {
-      prove after.owner(pair) == (latest_heir(after.handovers[run.tile], pair) else slot.worker)
+      prove after.owner(pair)
+        == (after.owners[run.tile].heir_of(run.tile.index_of(pair)) else slot.worker)
     } else {
       prove not run.has(pair)
     }
