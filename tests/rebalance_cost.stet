@@ -43,14 +43,14 @@ fn is_within(time: Duration, limit: Duration) -> Bool {
 }
 
 // Other scripts start and stop at any time, so a slow rebalance gets two more tries.
-fn rebalance_in_time(edit plan: Plan, reports: [Report]) -> List<Change> {
+fn rebalance_in_time(edit plan: Plan, reports: [Report], limit: Duration = 1s) -> List<Change> {
   for _ in 0..3 {
     var changed = copy plan
     start = Clock.monotonic()
     changes = changed.rebalance(reports)
     time = Clock.monotonic() - start
     Console.print("{plan.item_count()} items, entry {changed.history.size}: {time}")
-    if is_within(time, 1s) {
+    if is_within(time, limit) {
       plan = changed
       return changes
     }
@@ -173,7 +173,21 @@ fn check_speed_patterns() {
   }
 }
 
+// The last two calls each move over 300,000 runs, and still have to be well under a second.
+fn check_large_moves() {
+  var plan = Plan.new(1500, 1000)
+  for speeds in [[2, 1], [0, 1], [1, 0]] {
+    _ = rebalance_in_time(edit plan, reports_for(speeds), limit: 400ms)
+  }
+
+  for worker in 0..1000 {
+    expected = if worker % 2 == 1 { 0 } else if worker <= 498 { 2249 } else { 2248 }
+    if plan.pair_count(worker) != expected { panic("a large move was shared out wrongly") }
+  }
+}
+
 fn main() {
+  check_large_moves()
   check_speed_patterns()
   check_drawn_endings()
   check_stragglers()
