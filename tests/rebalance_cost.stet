@@ -186,7 +186,24 @@ fn check_large_moves() {
   }
 }
 
+// All of the pairs are free to move. First some workers leave and come back with nothing, which
+// piles pairs and blocks on the others.
+fn check_drawn_large_moves() {
+  for seed, (most_items, lost) in [(2000, 0), (2_000_000, 500), (4_294_967_295, 999)] {
+    var rng = random.new(seed)
+    var plan = Plan.new(most_items - rng.below(most_items / 2), 1000)
+    for worker in 0..lost { _ = plan.drop_out(worker) }
+    for worker in 0..lost { _ = plan.bring_back(worker) }
+    for _ in 0..5 {
+      _ = rebalance_in_time(edit plan, drawn_reports(List.filled(1000, 0), edit rng))
+    }
+
+    find_owners_in_time(plan)
+  }
+}
+
 fn main() {
+  check_drawn_large_moves()
   check_large_moves()
   check_speed_patterns()
   check_drawn_endings()
