@@ -297,7 +297,7 @@ fn Ledger.hand_over(edit self, run: Run, heir: Count, edit gain: Gain, is_inheri
 
   prove @layout.has_pair(run.tile.pair_at(run.start))
   spec before = self
-  @owners.get_or_insert(run.tile, Owners.new()).assign(run.start, run.end, heir)
+  @owners.get_or_insert(run.tile, Owners.new()).assign(run, heir)
   if not is_inherited {
     edit uninherited = @uninherited.get_or_insert(heir, [])
     uninherited.grow_to(@shares[heir].runs.size, false)

@@ -4,11 +4,13 @@
 // no history, just the places where the tile was cut, in order.
 
 import ./blocks { Count }
+import ./run { Run }
 
 // The pairs from `start` up to the next cut went to `heir`, or have never been handed over.
 data Cut { start: Int, heir: Count? }
 
-pub type Owners { cuts: List<Cut> = [] }
+// `first_heir` has the pairs before any cut, so a tile that only moves whole needs no list.
+pub type Owners { first_heir: Count? = none, cuts: List<Cut> = [] }
 
 pub fn Owners.new() -> Owners { Owners {} }
 
@@ -17,10 +19,13 @@ pub fn Owners.heir_of(self, index: Int) -> Count? {
   @heir_before(@cuts.partition_point(cut => cut.start <= index))
 }
 
-// Gives an heir the pairs from `start` up to, but not including, `end`.
-pub fn Owners.assign(edit self, start: Int, end: Int, heir: Count) {
-  first = @cut_at(start)
-  last = @cut_at(end)
+// Gives an heir a run of the tile.
+pub fn Owners.assign(edit self, run: Run, heir: Count) {
+  require run.size() > 0
+
+  first = if run.start > 0 { @cut_at(run.start) } else { 0 }
+  last = if run.end < run.tile.pair_count() { @cut_at(run.end) } else { @cuts.size }
+  if run.start == 0 { @first_heir = heir }
   for at in first..last { @cuts[at].heir = heir }
 }
 
@@ -37,5 +42,5 @@ fn Owners.cut_at(edit self, index: Int) -> Size {
 fn Owners.heir_before(self, at: Size) -> Count? {
   require at <= @cuts.size
 
-  if at == 0 { none } else { @cuts[at - 1].heir }
+  if at == 0 { @first_heir } else { @cuts[at - 1].heir }
 }

@@ -1,16 +1,31 @@
-type Index = Int where 0 <= it <= 12
+import ./blocks { Span }
+import ./tile { Tile }
+
+type Index = Int where 0 <= it < 12
+
+// The tile has 12 pairs.
+fn run_of(start: Int, end: Int) -> Run {
+  tile = Tile { firsts: Span { start: 0, end: 3 }, seconds: Span { start: 3, end: 7 } }
+  Run { tile, start, end }
+}
 
 test "each pair belongs to the heir that was last given it" (moves: List<(Index, Index, u8)>) {
-  var owners = Owners.new(), expected: List<Count?> = List.filled(13, none)
+  var owners = Owners.new(), expected: List<Count?> = List.filled(12, none)
   for (a, b, heir) in moves {
-    owners.assign(min(a, b), max(a, b), heir)
-    for index in min(a, b)..max(a, b) { expected[index] = Int(heir) }
-    expect List.filled_by(13, index => owners.heir_of(index)) == expected
+    owners.assign(run_of(min(a, b), max(a, b) + 1), heir)
+    for index in min(a, b)..=max(a, b) { expected[index] = Int(heir) }
+    expect List.filled_by(12, index => owners.heir_of(index)) == expected
   }
 }
 
 test "a run that moves again and again takes no more room" {
   var owners = Owners.new()
-  for turn in 0..10 { owners.assign(50, 100, heir: turn % 2) }
-  expect owners.cuts == [Cut { start: 50, heir: 1 }, Cut { start: 100, heir: none }]
+  for turn in 0..10 { owners.assign(run_of(5, 10), heir: turn % 2) }
+  expect owners.cuts == [Cut { start: 5, heir: 1 }, Cut { start: 10, heir: none }]
+}
+
+test "a tile that moves whole has no cuts" {
+  var owners = Owners.new()
+  owners.assign(run_of(0, 12), heir: 3)
+  expect owners.cuts.is_empty() and owners.heir_of(11) == 3
 }

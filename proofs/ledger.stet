@@ -163,7 +163,7 @@ proof fn owners_follow_the_record(before: Ledger, after: Ledger, run: Run, heir:
     tile == run.tile or identical(after.owners.get(tile), before.owners.get(tile))
   }
 
-  require every index: Int {
+  require every index in 0..run.tile.pair_count() {
     after.owners[run.tile].heir_of(index)
       == if run.start <= index < run.end {
         some(heir)
