@@ -9,7 +9,7 @@ import ./tile { Pair }
 pub type Pool {
   pub readonly offers: List<Run>,  // What's left of each run.
   pub readonly rooms: List<Int>,   // How many more pairs each worker has to take.
-  pub readonly handovers: List<Handover> = [],
+  pub readonly handovers: List<Handover>,
   offers_used_up: Size = 0,
   pub readonly first_offers: ProofOnly<List<Run>>,
   pub readonly first_rooms: ProofOnly<List<Int>>,
@@ -31,7 +31,16 @@ pub type Pool {
 pub fn Pool.new(take offers: List<Run>, take rooms: List<Int>) -> Pool {
   proved require rooms.sum() == offers.sum(run => run.size()), every room in rooms { room >= 0 }
 
-  Pool { first_offers: proof_only(offers), first_rooms: proof_only(rooms), offers, rooms }
+  // Each handover uses up an offer or fills a room.
+  var handovers = List<Handover>()
+  handovers.reserve(offers.size + rooms.count(room => room > 0))
+  Pool {
+    first_offers: proof_only(offers),
+    first_rooms: proof_only(rooms),
+    offers,
+    rooms,
+    handovers,
+  }
 }
 
 // Gives a worker as much of an offer as it has room for.

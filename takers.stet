@@ -4,10 +4,13 @@
 // In its turn, a worker takes the runs whose blocks it holds, and then fetches whichever block lets
 // it take the most runs, again and again.
 
-import ./blocks { Count, max_count }
+import ./blocks { Count }
 import ./ledger { Handover, Ledger }
+import ./links { Links }
 import ./pool { Pool, full_rooms_use_up_the_pool, shares_out }
 import ./run { Run }
+
+const batch_size = 1024
 
 // Gives each worker exactly as many pairs as it has room for.
 pub fn choose(ledger: Ledger, take offers: List<Run>, take rooms: List<Int>) -> List<Handover> {
@@ -24,7 +27,7 @@ pub fn choose(ledger: Ledger, take offers: List<Run>, take rooms: List<Int>) -> 
   spec start = chooser.pool
 
   // Nobody fetches a block for a run that somebody else could take without one.
-  chooser.take_turns(above: 0, down_to: level)
+  chooser.take_without_fetching()
 
   // If each filled its whole room at once, the last would be left with scraps of every block.
   while level > 0 {
@@ -32,31 +35,24 @@ pub fn choose(ledger: Ledger, take offers: List<Run>, take rooms: List<Int>) -> 
     decreases level
 
     level /= 2
-    chooser.take_turns(above: level, down_to: level)
+    chooser.take_turns(level)
   }
 
   proof full_rooms_use_up_the_pool(chooser.pool)
   chooser.pool.handovers
 }
 
-// An offer that reads some block, and the other block that it reads, which may be the same one.
-data Link { offer: Size, other: Count }
-
 type Chooser {
   pool: Pool,
-  blocks_read: List<[Count; 2]>,  // For each offer.
-  links: List<List<Link>>,        // For each block.
+  links: Links,
+  largest_offer: Int,
   // For each worker with room, its blocks and those that it will fetch.
   holdings: List<List<Count>>,
 }
-  claim @links.size == @holdings.size == @pool.rooms.size and @links.size <= max_count
-  claim @blocks_read.size == @pool.offers.size
-  claim every blocks in @blocks_read { blocks[0] < @links.size and blocks[1] < @links.size }
+  claim @links.spare_block == @holdings.size == @pool.rooms.size
+  claim @links.ends.size == @pool.offers.size
   claim every blocks in @holdings {
-    every block in blocks { block < @links.size }
-  }
-  claim every links in @links {
-    every link in links { link.offer < @blocks_read.size and link.other < @links.size }
+    every block in blocks { block <= @links.spare_block }
   }
 
 fn Chooser.new(ledger: Ledger, take pool: Pool) -> Chooser {
@@ -66,19 +62,14 @@ fn Chooser.new(ledger: Ledger, take pool: Pool) -> Chooser {
   claim never panics
   claim identical(result.pool, old pool)
 
-  var links = List.filled(pool.rooms.size, List<Link>()), blocks_read = List<[Count; 2]>()
+  var links = Links.new(pool.rooms.size), largest_offer = 0
   for offer, run in pool.offers {
-    invariant blocks_read.size == offer and links.size == pool.rooms.size
-    invariant every blocks in blocks_read { blocks[0] < links.size and blocks[1] < links.size }
-    invariant every each in links {
-      every link in each { link.offer < offer and link.other < links.size }
-    }
+    invariant links.spare_block == pool.rooms.size and links.ends.size == offer
 
     prove ledger.layout.has_pair(run.tile.pair_at(run.start))
     [low, high] = ledger.layout.blocks_read_by(run)
-    blocks_read.push([low, high])
-    links[low].push(Link { offer, other: high })
-    links[high].push(Link { offer, other: low })
+    links.add(low, high)
+    largest_offer = max(largest_offer, run.size())
   }
 
   var holdings = List<List<Count>>()
@@ -86,19 +77,80 @@ fn Chooser.new(ledger: Ledger, take pool: Pool) -> Chooser {
     holdings.push(if room > 0 { ledger.blocks(worker) } else { [] })
   }
 
-  Chooser { pool, blocks_read, links, holdings }
+  Chooser { pool, links, largest_offer, holdings }
 }
 
-// Each worker whose room is above one level takes a turn, which brings it down to another.
-fn Chooser.take_turns(edit self, above: Int, down_to: Int) {
-  require 0 <= above <= down_to
+// Each worker takes the offers whose blocks it starts with.
+fn Chooser.take_without_fetching(edit self) {
+  claim never panics
+  claim terminates
+  claim @pool.follows(old @pool)
+
+  for worker in 0..@holdings.size {
+    invariant @pool.follows(old @pool)
+
+    if @pool.rooms[worker] == 0 { continue }
+    var is_held = List.filled(@links.spare_block + 1, false)
+    for block in copy @holdings[worker] {
+      invariant @pool.follows(old @pool)
+
+      is_held[block] = true
+      @take_offers(worker, block, is_held)
+    }
+  }
+}
+
+// The worker takes the offers between a block and those that it holds, until it has no room.
+fn Chooser.take_offers(edit self, worker: Count, block: Count, is_held: [Bool]) {
+  require worker < @holdings.size, block < is_held.size, is_held.size == @links.spare_block + 1
 
   claim never panics
   claim terminates
-  claim @pool.follows(old @pool) and every room in @pool.rooms { room <= down_to }
+  claim @pool.follows(old @pool)
+
+  @links.tidy(block)
+
+  // A batch's offers load from memory together, and the search still ends soon after the room does.
+  for start in 0..@links.by_block[block].size by batch_size {
+    invariant @pool.follows(old @pool)
+
+    if @pool.rooms[worker] == 0 { return }
+    nearby = @links.by_block[block][start..].first_items(batch_size)
+    batch = nearby.filter(link => is_held[link.other])
+    for link in batch {
+      @pool.offers.prefetch(link.offer)
+      @links.ends.prefetch(link.offer)
+    }
+
+    for link in batch {
+      invariant @pool.follows(old @pool)
+
+      @give(link.offer, worker)
+    }
+  }
+}
+
+fn Chooser.give(edit self, offer: Size, worker: Count) {
+  require offer < @pool.offers.size, worker < @holdings.size
+
+  claim never panics
+  claim @pool.follows(old @pool)
+  claim @pool.rooms[worker] == max((old @pool.rooms)[worker] - (old @pool.offers)[offer].size(), 0)
+
+  @pool.give(offer, worker)
+  if @pool.offers[offer].size() == 0 { @links.use_up(offer) }
+}
+
+// Each worker whose room is above a level takes a turn, which brings it down to that.
+fn Chooser.take_turns(edit self, level: Int) {
+  require level >= 0
+
+  claim never panics
+  claim terminates
+  claim @pool.follows(old @pool) and every room in @pool.rooms { room <= level }
 
   for worker in 0..@holdings.size {
-    if @pool.rooms[worker] > above { @take_turn(worker, down_to) }
+    if @pool.rooms[worker] > level { @take_turn(worker, level) }
   }
 }
 
@@ -110,15 +162,15 @@ type Turn {
   // up to the worker's room. Counting pairs instead would have everybody cut into the large runs,
   // and leave all of the scraps to the last.
   worth: List<Int>,
-  candidates: List<Count> = [],  // The blocks that have some worth.
+  candidates: List<Count> = [],  // The blocks whose worth has risen from 0.
 }
   claim @worker < @is_held.size == @worth.size and every worth in @worth { worth >= 0 }
   claim every block in @held { block < @is_held.size }
   claim every block in @candidates { block < @is_held.size }
 
-// The worker takes what its blocks allow, and fetches more until its room is at most `level`.
+// The worker fetches blocks, and takes what they allow, until its room is at most `level`.
 fn Chooser.take_turn(edit self, worker: Count, level: Int) {
-  require worker < @holdings.size, level >= 0
+  require worker < @holdings.size, 0 <= level < @pool.rooms[worker]
 
   claim never panics
   claim terminates
@@ -126,24 +178,33 @@ fn Chooser.take_turn(edit self, worker: Count, level: Int) {
 
   var turn = Turn {
     worker,
-    is_held: List.filled(@links.size, false),
-    worth: List.filled(@links.size, 0),
+    is_held: List.filled(@links.spare_block + 1, false),
+    worth: List.filled(@links.spare_block + 1, 0),
   }
 
-  for block in replace(edit @holdings[worker], []) { @hold(edit turn, block) }
+  // This keeps the spare block from becoming a candidate.
+  turn.worth[@links.spare_block] = 1
+
+  // The worker still has room, so it has already taken every offer between these blocks.
+  for block in replace(edit @holdings[worker], []) {
+    turn.is_held[block] = true
+    turn.held.push(block)
+    @links.tidy(block)
+    @count_offers(edit turn, block, @pool.rooms[worker])
+  }
 
   while @pool.rooms[worker] > level {
     decreases turn.blocks_lacking() + @pool.rooms[worker]
 
     if turn.best_block() is some(block) {
-      @hold(edit turn, block)
+      @fetch(edit turn, block)
     } else {
       // No one block would help, so it has to fetch two.
       offer = @pool.first_offer()
-      @pool.give(offer, worker)
-      [low, high] = @blocks_read[offer]
-      @hold(edit turn, low)
-      @hold(edit turn, high)
+      @give(offer, worker)
+      [low, high] = @links.blocks_read(offer)
+      @fetch(edit turn, low)
+      @fetch(edit turn, high)
     }
   }
 
@@ -151,8 +212,9 @@ fn Chooser.take_turn(edit self, worker: Count, level: Int) {
 }
 
 // Takes the offers between a block and those that are held already, and counts the others.
-fn Chooser.hold(edit self, edit turn: Turn, block: Count) {
-  require block < turn.is_held.size, turn.is_held.size == @links.size
+fn Chooser.fetch(edit self, edit turn: Turn, block: Count) {
+  require block < turn.is_held.size, turn.is_held.size == @links.spare_block + 1
+  require turn.worker < @holdings.size
 
   claim never panics
   claim @pool.follows(old @pool)
@@ -165,19 +227,32 @@ fn Chooser.hold(edit self, edit turn: Turn, block: Count) {
   if room == 0 or turn.is_held[block] { return }
   turn.is_held[block] = true
   turn.held.push(block)
-  @links[block].retain(link => @pool.offers[link.offer].size() > 0)
-  for link in @links[block] {
-    invariant @pool.follows(old @pool)
+  @take_offers(turn.worker, block, turn.is_held)
+  if @pool.rooms[turn.worker] > 0 { @count_offers(edit turn, block, room) }
+}
 
-    if turn.is_held[link.other] {
-      @pool.give(link.offer, turn.worker)
-    } else {
-      edit worth = turn.worth[link.other]
-      if worth == 0 { turn.candidates.push(link.other) }
-      fits = @pool.offers[link.offer].size() <= room
-      worth += min(if fits { 2 } else { 1 }, room - worth)
-    }
+// Adds each of a block's offers to the worth of the other block that it reads.
+fn Chooser.count_offers(self, edit turn: Turn, block: Count, room: Int) {
+  require block < turn.is_held.size, turn.is_held.size == @links.spare_block + 1, room > 0
+
+  claim never panics
+  claim turn.worker == old turn.worker and turn.is_held == old turn.is_held
+
+  links = @links.by_block[block]
+  all_fit = @largest_offer <= room
+
+  // Each block is written after the candidates, and kept if it's new. That's faster than a branch.
+  var count = turn.candidates.size
+  turn.candidates.grow_by(links.size, 0)
+  for link in links {
+    edit worth = turn.worth[link.other]
+    turn.candidates[count] = link.other
+    count += Int(worth == 0)
+    fits = all_fit or @pool.offers[link.offer].size() <= room
+    worth += min(1 + Int(fits), room - worth)
   }
+
+  turn.candidates.truncate(count)
 }
 
 fn Turn.best_block(self) -> Count? {
@@ -186,7 +261,7 @@ fn Turn.best_block(self) -> Count? {
 
   var best: Count? = none, best_worth = 0
   for block in @candidates {
-    if not @is_held[block] and @worth[block] > best_worth {
+    if @worth[block] > best_worth and not @is_held[block] {
       (best, best_worth) = (block, @worth[block])
     }
   }
