@@ -17,16 +17,16 @@ pub type Links {
   pub readonly ends: List<[End; 2]> = [],   // For each offer.
   spare_counts: List<Int>,                  // How many of each block's links lead to the spare.
 }
-  claim @by_block.size == @spare_counts.size == @spare_block + 1
   claim every ends in @ends {
     ends[0].block <= @spare_block and ends[1].block <= @spare_block
   }
   claim every links in @by_block {
     every link in links { link.offer < @ends.size and link.other <= @spare_block }
   }
-  claim every block, links in @by_block {
-    0 <= @spare_counts[block] <= links.count(link => link.other == @spare_block)
-  }
+  claim @by_block.size == @spare_counts.size == @spare_block + 1
+    and every block, links in @by_block {
+      0 <= @spare_counts[block] <= links.count(link => link.other == @spare_block)
+    }
 
 pub fn Links.new(block_count: Count) -> Links {
   claim never panics

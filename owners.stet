@@ -11,8 +11,15 @@ data Cut { start: Int, heir: Count? }
 
 // `first_heir` has the pairs before any cut, so a tile that only moves whole needs no list.
 pub type Owners { first_heir: Count? = none, cuts: List<Cut> = [] }
+  claim every at, cut in @cuts {
+    cut.start > 0 and every earlier in 0..at { @cuts[earlier].start < cut.start }
+  }
 
-pub fn Owners.new() -> Owners { Owners {} }
+pub fn Owners.new() -> Owners {
+  claim every index: Int { result.heir_of(index) is none }
+
+  Owners {}
+}
 
 // Returns none if the pair has never been handed over.
 pub fn Owners.heir_of(self, index: Int) -> Count? {
@@ -23,6 +30,13 @@ pub fn Owners.heir_of(self, index: Int) -> Count? {
 pub fn Owners.assign(edit self, run: Run, heir: Count) {
   require run.size() > 0
 
+  claim never panics
+  claim terminates
+  claim every index in 0..run.tile.pair_count() {
+    @heir_of(index)
+      == if run.start <= index < run.end { some(heir) } else { (old self).heir_of(index) }
+  }
+
   first = if run.start > 0 { @cut_at(run.start) } else { 0 }
   last = if run.end < run.tile.pair_count() { @cut_at(run.end) } else { @cuts.size }
   if run.start == 0 { @first_heir = heir }
@@ -31,6 +45,14 @@ pub fn Owners.assign(edit self, run: Run, heir: Count) {
 
 // Makes sure that there's a cut at an index, and returns its place in the list.
 fn Owners.cut_at(edit self, index: Int) -> Size {
+  require index > 0
+
+  claim never panics
+  claim result < @cuts.size and @cuts[result].start == index
+  claim result <= old @cuts.size and @cuts[..result] == (old @cuts)[..result]
+  claim every at, cut in old @cuts { (at < result) == (cut.start < index) }
+  claim every other: Int { @heir_of(other) == (old self).heir_of(other) }
+
   at = @cuts.partition_point(cut => cut.start < index)
   if @cuts.get(at)?.start != index {
     @cuts.insert(at, Cut { start: index, heir: @heir_before(at) })
