@@ -33,6 +33,6 @@ None.
 - A share is in proportion to speed. Of the shares that aren't whole, those of workers that already have more than their share are rounded up first, and the lowest numbers break ties.
 - The plan's history lists a rebalance's reports in order of worker, and lists an accepted rebalance even if it moved nothing. It lists each return in its place, and the list of dropouts keeps every accepted dropout, so a worker can be in it more than once.
 - If a list of reports has several faults, the refusal may name any one of them.
-- Rebalancing all of 1,000 workers has to take under a second, for any item count, on a machine that meets README.md's yardstick. The limit stretches in proportion on a slower or busy one.
+- Rebalancing all of 1,000 workers has to take under a second, and finding an owner a few microseconds at most, for any item count and positions, in at least a plan's first 100 rebalances. That's on a machine that meets README.md's yardstick, and the limits stretch in proportion on a slower or busy one. Longer histories may cost what README.md says, and those figures have to stay there.
 - A rebalance that's too large for memory isn't refused. README.md's warning and figures have to stay there.
 - An item has no pair with itself, so `owner(a, a)` is refused.

@@ -192,7 +192,7 @@ A lost worker's pairs go to the survivors a pair of blocks at a time. Each goes 
 
 In a rebalance, the workers that gain pairs first take those whose blocks they have. Then they take turns to fetch whichever block brings them the most work. That keeps the fetched blocks few, but not always the fewest possible.
 
-A walk takes about 2 ns a pair, and `owner` well under a microsecond. Time and memory depend on the workers and the history, and not on the item count:
+A walk takes about 2 ns a pair, and `owner` a microsecond or less. Time and memory depend on the workers and the history, and not on the item count:
 
 | Workers | `Plan.new` | `pair_count` | The first `drop_out` |
 |-:|-:|-:|-:|
@@ -200,30 +200,44 @@ A walk takes about 2 ns a pair, and `owner` well under a microsecond. Time and m
 | 100,000 | 2 ms | 1 ms | 0.2 s |
 | 1,000,000 | 30 ms | 20 ms | 20 s |
 
-Those are for rulers. A searched cover takes up to 15 ms, and a perfect one can take 20 times as long as a ruler. Each dropout adds about 110 bytes for every worker in the plan, and makes the next one slower. Losing 100 of 1,000 workers takes 60 ms in all, but losing 1,000 of 10,000 takes 35 s and 1 GB, on each machine that has the plan. After one dropout, `bring_back` takes 0.02 ms with 1,000 workers, and 50 ms with 1,000,000.
+Those are for rulers. A searched cover takes up to 15 ms, and a perfect one can take 20 times as long as a ruler. Each dropout adds about 110 bytes for every worker in the plan, or 150 if nearly all are lost, and makes the next one slower. Losing 100 of 1,000 workers takes 60 ms in all, but losing 1,000 of 10,000 takes 35 s and 1 GB, on each machine that has the plan. After one dropout, `bring_back` takes 0.02 ms with 1,000 workers, and 50 ms with 1,000,000.
 
-Rebalancing all of 1,000 workers takes under a second on a machine as fast as the one behind these figures. **The yardstick is a walk, which takes 2 ns a pair there.** To try yours, add up the 45 million pairs of `Plan.new(300_000, 1000).walk(1)` in a program from `stet build`. If that takes 4 ns a pair, because the machine is slower or busy, allow two seconds.
+Rebalancing all of 1,000 workers takes under a second, for at least a plan's first 100 rebalances and at any positions, on a machine as fast as the one behind those figures. **The yardstick is a walk, which takes 2 ns a pair there.** To try yours, add up the 45 million pairs of `Plan.new(300_000, 1000).walk(1)` in a program from `stet build`. If that takes 4 ns a pair, because the machine is slower or busy, allow two seconds.
 
-These are for one `rebalance` of a new plan with 2^32 - 1 items, with every position at 0. The memory is the whole program's peak, and slow/measure.stet repeats any row.
+The rest of these figures come from such a machine, where a walk takes about 4 ns a pair. The next table is for one `rebalance` of a new plan with 2^32 - 1 items, with every position at 0. The memory is the whole program's peak, and slow/measure.stet repeats any row.
 
 | Workers | Reporting | Speeds | Time | Memory | Blocks at the start | Fetched by a worker that gains: mean, most |
 |-:|-:|-|-:|-:|-:|-:|
-| 8 | All | One at half speed | 0.03 ms | Under 1 MB | 4 | 1.0, 2 |
-| 100 | All | Within 50% of the mean | 0.4 ms | Under 1 MB | 12 | 5.0, 10 |
-| 1,000 | All | One at half speed | 6 ms | 1 MB | 39 | 1.6, 4 |
-| 1,000 | All | Within 5% | 12 ms | 3 MB | 39 | 3.6, 15 |
-| 1,000 | All | Within 50% | 60 ms | 18 MB | 39 | 16, 33 |
-| 1,000 | All | Half of them at 0 | 0.24 s | 70 MB | 39 | 29, 44 |
-| 1,000 | All | All but one at 0 | 0.19 s | 140 MB | 39 | 961, 961 |
-| 10,000 | All | One at half speed | 0.5 s | 16 MB | 122 | 1.5, 5 |
-| 10,000 | All | Within 5% | 2.3 s | 190 MB | 122 | 9.8, 32 |
-| 10,000 | All | Within 50% | 29 s | 1.7 GB | 122 | 56, 110 |
-| 100,000 | 100 | Within 50% | 0.6 s | 160 MB | 387 | 291, 584 |
-| 100,000 | All | One at half speed | 55 s | 460 MB | 387 | 1.5, 7 |
-| 1,000,000 | 10 | Within 50% | 0.3 s | 280 MB | 1,225 | 580, 846 |
-| 1,000,000 | 1,000 | One at half speed | 8 s | 220 MB | 1,225 | 35, 61 |
+| 8 | All | One at half speed | 0.04 ms | Under 1 MB | 4 | 1.0, 2 |
+| 100 | All | Within 50% of the mean | 1 ms | Under 1 MB | 12 | 5.0, 10 |
+| 1,000 | All | One at half speed | 15 ms | 1 MB | 39 | 1.6, 4 |
+| 1,000 | All | Within 5% | 24 ms | 3 MB | 39 | 3.6, 15 |
+| 1,000 | All | Within 50% | 0.1 s | 15 MB | 39 | 16, 33 |
+| 1,000 | All | Half of them at 0 | 0.3 s | 60 MB | 39 | 29, 44 |
+| 1,000 | All | All but one at 0 | 0.3 s | 115 MB | 39 | 961, 961 |
+| 10,000 | All | One at half speed | 1.2 s | 15 MB | 122 | 1.5, 5 |
+| 10,000 | All | Within 5% | 3.3 s | 150 MB | 122 | 9.8, 32 |
+| 10,000 | All | Within 50% | 19 s | 1.4 GB | 122 | 56, 110 |
+| 100,000 | 100 | Within 50% | 0.7 s | 135 MB | 387 | 291, 584 |
+| 100,000 | All | One at half speed | 130 s | 450 MB | 387 | 1.5, 7 |
+| 1,000,000 | 10 | Within 50% | 0.8 s | 280 MB | 1,225 | 580, 846 |
+| 1,000,000 | 1,000 | One at half speed | 20 s | 230 MB | 1,225 | 35, 61 |
 
-Each report costs a `pair_count`, and each pair of blocks that moves costs about 280 bytes. A plan has workers² / 2 of those, so **with over 10,000 workers, rebalance just some of them,** or a large move will run out of memory. The slowest rebalance of 1,000 workers that was measured took 0.5 s, and moved most of the pairs for a second time. Each one can also cut a pair of blocks in two for every report, which makes later calls a little slower. With 1,000 workers and speeds within 50%, the thousandth takes 0.25 s, and the plan has then grown to some 430 MB.
+Each report costs a `pair_count`, and each pair of blocks that moves costs about 230 bytes. A plan has workers² / 2 of those, so **with over 10,000 workers, rebalance just some of them,** or a large move will run out of memory. Among a plan's first 100, the slowest rebalance of 1,000 workers that was measured took 0.6 s, and moved most of the pairs for a second time.
+
+Each rebalance can also cut a pair of blocks in two for every report, so later calls get slower. With 1,000 workers, every position at 0 and speeds within 50%, the thousandth takes 0.4 s, and the plan has then grown to some 270 MB. It's worse at the end of a job, when the cuts all fall in the same few blocks. Here all of the workers keep sharing one's last 10^13 pairs, with speeds within 10%, and slow/long_history.stet repeats any row:
+
+| Workers | Rebalances | The slowest | `owner` for those pairs | Memory |
+|-:|-:|-:|-:|-:|
+| 8 | 100 | 0.1 ms | 0.07 µs | Under 1 MB |
+| 8 | 1,000 | 1.2 ms | 0.1 µs | 2 MB |
+| 8 | 10,000 | 23 ms | 0.15 µs | 16 MB |
+| 100 | 100 | 2.5 ms | 0.08 µs | 2 MB |
+| 100 | 1,000 | 33 ms | 0.2 µs | 22 MB |
+| 1,000 | 100 | 0.1 s | 0.2 µs | 22 MB |
+| 1,000 | 1,000 | 1.7 s | 0.2 µs | 210 MB |
+
+Those ask for the same pairs' owners many times, and the first time can take about 1 µs. A machine that restarts repeats the whole history, which takes about 6 s for 100 such rebalances of 1,000 workers.
 
 ## What's proved
 What's said of a plan holds for every plan that `Plan.new` returns, and after any mix of dropouts, rebalances and returns. It's about the walks that the plan gives now. A Walk that was made earlier may have pairs that are now somebody else's, so running workers also have to follow the steps above, which aren't proved.
@@ -272,7 +286,7 @@ The proofs take Stet's standard library as given, and say nothing about time or 
 - That refusing a count takes next to no time or memory.
 - That every count with a perfect cover gets it, that the searched and the perfect covers are the smallest possible, that loads are even, and that heirs are chosen as described above, including which pairs count as inherited.
 - That a rebalance fetches few blocks.
-- That a rebalance of 1,000 workers takes under a second. That's only tested for a plan's first nine rebalances, with every position at 0. Many rebalances near the end of a job can take seconds each, as REVIEWS.md shows.
+- That a rebalance of 1,000 workers takes under a second, and `owner` a few microseconds at most. test/rebalance_cost.sh tries large moves, and 100 rebalances at the end of a job with all kinds of speeds. It stretches its limits by the yardstick.
 - That the steps above leave one result for each pair. They're run in random orders, with workers that restart at any moment, messages that arrive late or twice, and lost or replaced machines that go on working, saving and reporting. The deciding machine never restarts in those tests.
 - That a program which imports the package can be released. test/importer.sh proves and runs the three examples in a project of its own. slow/importer.sh releases them, and tries the proofs for each method alone. `stet test --scripts` doesn't run that one, so run it after a change.
-- That the same calls give the same plan, whatever the order of the reports, and from one version to the next. The tests compare with recorded results: the covers of the counts above, the heirs of some dropouts for each count from 4 to 200, and a few mixes with rebalances and returns. The compiler checks that `Plan.new`, `drop_out`, `rebalance` and `bring_back` read no clock, random source or other port.
+- That the same calls give the same plan, whatever the order of the reports, and from one version to the next. The tests compare with recorded results: the covers of the counts above, the heirs of some dropouts for each count from 4 to 200, a few mixes with rebalances and returns, and many rebalances at the end of a job. The compiler checks that `Plan.new`, `drop_out`, `rebalance` and `bring_back` read no clock, random source or other port.
