@@ -31,6 +31,7 @@ pub fn choose(ledger: Ledger, take offers: List<Run>, take rooms: List<Int>) -> 
 
   // If each filled its whole room at once, the last would be left with scraps of every block.
   while level > 0 {
+    // No room is above the level, so they're all full when it reaches 0.
     invariant chooser.pool.follows(start) and every room in chooser.pool.rooms { room <= level }
     decreases level
 
@@ -63,9 +64,7 @@ fn Chooser.new(ledger: Ledger, take pool: Pool) -> Chooser {
   claim identical(result.pool, old pool)
 
   var links = Links.new(pool.rooms.size), largest_offer = 0
-  for offer, run in pool.offers {
-    invariant links.spare_block == pool.rooms.size and links.ends.size == offer
-
+  for run in pool.offers {
     prove ledger.layout.has_pair(run.tile.pair_at(run.start))
     [low, high] = ledger.layout.blocks_read_by(run)
     links.add(low, high)
@@ -87,13 +86,9 @@ fn Chooser.take_without_fetching(edit self) {
   claim @pool.follows(old @pool)
 
   for worker in 0..@holdings.size {
-    invariant @pool.follows(old @pool)
-
     if @pool.rooms[worker] == 0 { continue }
     var is_held = List.filled(@links.spare_block + 1, false)
     for block in copy @holdings[worker] {
-      invariant @pool.follows(old @pool)
-
       is_held[block] = true
       @take_offers(worker, block, is_held)
     }
@@ -112,8 +107,6 @@ fn Chooser.take_offers(edit self, worker: Count, block: Count, is_held: [Bool]) 
 
   // A batch's offers load from memory together, and the search still ends soon after the room does.
   for start in 0..@links.by_block[block].size by batch_size {
-    invariant @pool.follows(old @pool)
-
     if @pool.rooms[worker] == 0 { return }
     nearby = @links.by_block[block][start..].first_items(batch_size)
     batch = nearby.filter(link => is_held[link.other])
@@ -122,11 +115,7 @@ fn Chooser.take_offers(edit self, worker: Count, block: Count, is_held: [Bool]) 
       @links.ends.prefetch(link.offer)
     }
 
-    for link in batch {
-      invariant @pool.follows(old @pool)
-
-      @give(link.offer, worker)
-    }
+    for link in batch { @give(link.offer, worker) }
   }
 }
 
