@@ -63,9 +63,7 @@ fn rebalance_in_time(edit plan: Plan, reports: [Report], limit: Duration = 1s) -
 fn find_owners_in_time(plan: Plan) {
   var last_pairs = List<(Int, Pair)>()
   for worker in 0..1000 {
-    for pair in plan.walk(worker, from: max(plan.pair_count(worker) - 1, 0)) {
-      last_pairs.push((worker, pair))
-    }
+    if last_pair(plan, worker) is some(pair) { last_pairs.push((worker, pair)) }
   }
 
   for _ in 0..3 {
@@ -90,25 +88,41 @@ fn positions_near_the_end(plan: Plan, left: Int) -> List<Int> {
   positions
 }
 
-// Returns the lengths of the first and the last worker's walks, after 100 rebalances.
-fn share_a_straggler(item_count: Int, left: Int) -> (Int, Int) {
+// How many blocks are fetched, and how many are released.
+fn blocks_moved(changes: [Change]) -> (Int, Int) {
+  fetched = changes.sum(change => change.blocks_to_fetch.size)
+  (fetched, changes.sum(change => change.blocks_to_release.size))
+}
+
+fn last_pair(plan: Plan, worker: Int) -> Pair? {
+  plan.walk(worker, from: max(plan.pair_count(worker) - 1, 0)).first()
+}
+
+// Returns the plan after 100 rebalances, and all of their changes.
+fn share_a_straggler(item_count: Int, left: Int) -> (Plan, List<Change>) {
   var plan = Plan.new(item_count, 1000), positions = positions_near_the_end(plan, left)
+  var changes = List<Change>()
   for round in 1..=100 {
     reports = List.filled_by(1000, worker => {
       Report { worker, position: positions[worker], speed: 90 + worker * round * 7919 % 1009 % 21 }
     })
 
-    _ = rebalance_in_time(edit plan, reports)
+    changes.append(rebalance_in_time(edit plan, reports))
     for report in reports { positions[report.worker] += report.speed }
   }
 
   find_owners_in_time(plan)
-  (plan.pair_count(0), plan.pair_count(999))
+  (plan, changes)
 }
 
 fn check_stragglers() {
-  if share_a_straggler(10_000_000, 100_000_000) != (49_900_085_029, 50_000_095_945)
-      or share_a_straggler(4_294_967_295, 10_000_000_000_000)
+  (small, changes) = share_a_straggler(10_000_000, 100_000_000)
+  (large, _) = share_a_straggler(4_294_967_295, 10_000_000_000_000)
+  if (small.pair_count(0), small.pair_count(999)) != (49_900_085_029, 50_000_095_945)
+      or blocks_moved(changes) != (2468, 493)
+      or last_pair(small, 0) != Pair { first: 117_092, second: 5_105_098 }
+      or last_pair(small, 999) != Pair { first: 117_026, second: 5_108_407 }
+      or (large.pair_count(0), large.pair_count(999))
         != (9_213_380_990_523_690, 9_223_382_406_577_829) {
     panic("a straggler's pairs were shared out wrongly")
   }
@@ -175,9 +189,15 @@ fn check_speed_patterns() {
 
 // The last two calls each move over 300,000 runs, and still have to be well under a second.
 fn check_large_moves() {
-  var plan = Plan.new(1500, 1000)
+  var plan = Plan.new(1500, 1000), moved = List<(Int, Int)>()
   for speeds in [[2, 1], [0, 1], [1, 0]] {
-    _ = rebalance_in_time(edit plan, reports_for(speeds), limit: 400ms)
+    moved.push(blocks_moved(rebalance_in_time(edit plan, reports_for(speeds), limit: 400ms)))
+  }
+
+  if moved != [(8715, 0), (14_524, 8715), (14_520, 14_524)]
+      or [0, 1, 998].map(worker => plan.blocks(worker).size) != [59, 39, 81]
+      or (plan.owner(0, 1499), plan.owner(700, 800)) != (490, 444) {
+    panic("a large move went to other workers than it used to")
   }
 
   for worker in 0..1000 {

@@ -77,6 +77,22 @@ test "pairs that a rebalance moved don't count as inherited" {
   expect plan.walk(0, from: 495).all(pair => pair.first / 10 == 2 and pair.second / 10 == 3)
 }
 
+test "a lone report changes nobody, and still needs a speed" {
+  var plan = Plan.new(70, 7)
+  expect plan.rebalance(reports([(3, 100, 5)])).is_empty()
+  expect plan.rebalance(reports([(3, 100, 0)])) fails :no_speed
+  expect plan.history == [:rebalance(reports([(3, 100, 5)]))]
+}
+
+test "a Walk that was made earlier keeps its pairs" {
+  var plan = Plan.new(70, 7)
+  worker = each(0, 1)
+  (earlier, pairs) = (plan.walk(worker), plan.walk(worker).list())
+  _ = plan.rebalance(reports([(0, 345, 1), (1, 45, 1)]))
+  expect earlier.list() == pairs and pairs.size == 345
+  expect plan.walk(0).count() == 495 and plan.walk(1).count() == 195
+}
+
 test "half of 100 workers are twice as fast, and fetch few blocks" {
   var plan = Plan.new(1_000_000, 100)
   _ = plan.rebalance(from_the_start(100, worker => 2 - worker % 2))
