@@ -6,8 +6,9 @@ pub const max_count = 0xffff_ffff
 // A number of items or of blocks, or a position among them.
 pub type Count = Int where 0 <= it <= max_count
 
-// The items from `start` up to, but not including, `end`.
-pub data Span { start: Count, end: Count } where start <= end
+// The items from `start` up to, but not including, `end`. A plan can store millions of spans, so
+// their ends take just the 32 bits that a Count needs.
+pub data Span { start: u32, end: u32 } where start <= end
 
 pub fn Span.size(self) -> Count { @end - @start }
 
@@ -23,10 +24,10 @@ pub fn Blocks.span(self, block: Count) -> Span {
 }
 
 // The larger blocks are spread around the circle, so that they fall to many different workers.
-fn Blocks.start_of(self, block: Count) -> Count {
+fn Blocks.start_of(self, block: Count) -> u32 {
   require block <= @block_count
 
-  Int((u64(block) * u64(@item_count)).ceil_div(u64(@block_count)))
+  u32((u64(block) * u64(@item_count)).ceil_div(u64(@block_count)))
 }
 
 pub fn Blocks.block_of(self, item: Count) -> Count {

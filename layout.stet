@@ -159,7 +159,7 @@ pub fn Layout.slot_of(self, pair: Pair) -> Slot {
   Slot { worker: behind(from, @cover.anchors[distance], @worker_count()), distance }
 }
 
-fn middle(span: Span) -> Count { span.start + span.size() / 2 }
+fn middle(span: Span) -> u32 { u32(span.start + span.size() / 2) }
 
 pub spec fn Layout.own_runs(self, worker: Count) -> [Run] {
   require worker < @worker_count()

@@ -121,7 +121,7 @@ pub proof fn distinct_pairs_are_limited(pairs: [Pair], item_count: Count) {
 
   claim pairs.size <= pairs_among(item_count)
 
-  items = Span { start: 0, end: item_count }
+  items = Span { start: 0, end: u32(item_count) }
   whole = Run.whole(Tile { firsts: items, seconds: items })
   prove every pair in pairs { whole.pairs().has(pair) } by { run_lists_each_pair_once(whole, pair) }
 

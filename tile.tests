@@ -1,6 +1,6 @@
 import ./blocks { max_count }
 
-fn span(start: Count, end: Count) -> Span { Span { start, end } }
+fn span(start: Count, end: Count) -> Span { Span { start: u32(start), end: u32(end) } }
 
 test "a tile numbers its pairs in order" {
   firsts = span(3, 3 + each(0..6))
