@@ -8,19 +8,13 @@ part proofs/ledger
 import ./blocks { Count }
 import ./layout { Layout, own_runs_have_each_pair_once, tile_is_dealt }
 import ./owners { Owners }
-import ./run {
-  Run, distinct_pairs_are_limited, locate, pairs_in, runs_list_each_pair_once, split, total_size,
-}
+import ./run { Run, distinct_pairs_are_limited, locate, pairs_in, runs_list_each_pair_once, split }
 import ./tile { Pair, Tile, pairs_among }
 
 pub type Ledger {
   pub readonly layout: Layout,
   pub readonly shares: List<Share>,  // One for each worker.
   owners: Map<Tile, Owners>,         // For each tile from which anything has been handed over.
-  // For a worker that has come back, or that a rebalance has changed, which of its stored runs
-  // weren't inherited. Those past the end of the list were. This is kept out of Share, so that
-  // other plans don't pay for it.
-  uninherited: Map<Count, List<Bool>> = Map(),
 }
   claim @shares.size == @layout.worker_count()
   claim every worker, share in @shares {
@@ -32,13 +26,12 @@ pub type Ledger {
   }
   claim every share in @shares { share.has_dropped_out or needs_its_blocks(share, @layout) }
 
+// A worker's walk is its uncut tiles and then `runs`, whether or not it has dropped out.
 pub data Share {
   has_dropped_out: Bool = false,
-  // How many of its own tiles, counted from the last, it has lost in whole or in part. A dropout
-  // leaves this as it was, and after a return they all count as cut.
+  // How many of its own tiles, counted from the last, are cut. Whatever it keeps of those is stored
+  // in `runs`. A dropout cuts them all.
   tiles_cut: u32 = 0,
-  // For a survivor, the runs that come after its uncut tiles. For a worker that has dropped out,
-  // the runs that it had finished.
   runs: List<Run> = [],
   extra_blocks: Set<Count> = Set(),
 }
@@ -65,9 +58,7 @@ pub fn Ledger.runs(self, worker: Count) -> List<Run> {
 
   claim result == @work(worker)
 
-  share = @shares[worker]
-  if share.has_dropped_out { return share.runs }
-  @layout.runs(worker, @uncut_tiles(worker)) + share.runs
+  @layout.runs(worker, @uncut_tiles(worker)) + @shares[worker].runs
 }
 
 fn Ledger.uncut_tiles(self, worker: Count) -> Count {
@@ -85,13 +76,12 @@ pub fn Ledger.inherited_pair_count(self, worker: Count) -> Int {
   claim 0 <= result <= pairs_in(@shares[worker].runs).size
 
   runs = @shares[worker].runs
-  uninherited = @uninherited.get(worker) else return total_size(runs)
   var count = 0
   for at, run in runs {
     invariant 0 <= count <= pairs_in(runs[..at]).size
 
     prove pairs_in(runs) == pairs_in(runs[..at]) + run.pairs() + pairs_in(runs[at + 1..])
-    if uninherited.get(at) != true { count += run.size() }
+    if run.is_inherited { count += run.size() }
   }
 
   count
@@ -161,8 +151,10 @@ pub fn Ledger.retire(
 
   spec before = self
   proof walks_fit_in_an_int(self)
-  @shares[worker].has_dropped_out = true
-  @shares[worker].runs = finished
+  edit share = @shares[worker]
+  share.has_dropped_out = true
+  share.tiles_cut = u32(@layout.tiles_per_worker())
+  share.runs = finished
   proof leaving_is_accounted_for(before, self, worker, unfinished)
   var gains = Map<Count, Gain>()
   for at, run in unfinished {
@@ -180,9 +172,13 @@ pub fn Ledger.retire(
     prove pairs_in(unfinished) == pairs_in(unfinished[..at + 1]) + pairs_in(unfinished[at + 1..])
     spec earlier = self
     spec earlier_gains = gains
-    @hand_over(run, heirs[at], edit gains.get_or_insert(heirs[at], Gain {}))
-    proof handover_is_reported(before, earlier, self, worker, earlier_gains, gains, run, heirs[at])
-    proof handover_is_accounted_for(earlier, self, unfinished[at..], heirs[at])
+    (heir, inherited) = (heirs[at], Run { ..run, is_inherited: true })
+    fetched = @hand_over(inherited, heir)
+    edit gain = gains.get_or_insert(heir, Gain {})
+    gain.pair_count += run.size()
+    gain.blocks.append(fetched)
+    proof handover_is_reported(before, earlier, self, worker, earlier_gains, gains, inherited, heir)
+    proof handover_is_accounted_for(earlier, self, unfinished[at..], inherited, heir)
     proof moves_add_up(before, earlier, self, worker)
   }
 
@@ -204,19 +200,11 @@ pub fn Ledger.restore(edit self, worker: Count) {
   }
 
   spec before = self
-
-  // Its finished runs begin with the uncut tiles that had any pairs, and go on to its stored runs.
-  own_count = @layout.runs(worker, @uncut_tiles(worker)).count(run => run.size() > 0)
-  edit uninherited = @uninherited.get_or_insert(worker, [])
-  uninherited = List.filled(own_count, true) + uninherited
-  uninherited.truncate(@shares[worker].runs.size)
-
-  needed = @layout.blocks_needed_by(@shares[worker].runs)
   edit share = @shares[worker]
   share.has_dropped_out = false
-  share.tiles_cut = u32(@layout.tiles_per_worker())
-  share.extra_blocks.retain(block => needed.has(block))
-  proof restoring_cuts_nothing(before, self, worker, needed)
+  share.release_unread_blocks(@layout)
+  proof shortening_is_a_cut(before, self, worker, [])
+  proof cut_is_accounted_for(before, self, worker, [], [])
 }
 
 // Leaves a survivor with the first pairs of its walk, and with only the extra blocks that those
@@ -238,22 +226,27 @@ pub fn Ledger.shorten(edit self, worker: Count, length: Int) -> List<Run> {
 
   spec before = self
   runs = @runs(worker)
-  uncut = @uncut_tiles(worker)
-  (whole, pairs_after) = locate(runs[..uncut], length)
+  (whole, pairs_after) = locate(runs[..@uncut_tiles(worker)], length)
   (kept, lost) = split(runs[whole..], pairs_after)
 
-  edit uninherited = @uninherited.get_or_insert(worker, [])
-  if whole < uncut { uninherited = List.filled(kept.size, true) }
-  uninherited.truncate(kept.size)
-
-  needed = @layout.blocks_needed_by(kept)
   edit share = @shares[worker]
   share.tiles_cut = u32(@layout.tiles_per_worker() - whole)
   share.runs = kept
-  share.extra_blocks.retain(block => needed.has(block))
-  prove needs_its_blocks(@shares[worker], @layout)
-  proof shortening_is_a_cut(before, self, worker, whole, needed, lost)
+  share.release_unread_blocks(@layout)
+  proof shortening_is_a_cut(before, self, worker, lost)
   lost
+}
+
+// Uncut tiles read only the pattern's blocks, so just the stored runs can need an extra one.
+fn Share.release_unread_blocks(edit self, layout: Layout) {
+  proved require every run in @runs { run.size() > 0 and layout.is_dealt(run.tile) }
+
+  claim never panics
+  claim needs_its_blocks(self, layout) and keeps_read_blocks(self, old self, layout)
+  claim every block in @extra_blocks { (old @extra_blocks).has(block) }
+
+  needed = layout.blocks_needed_by(@runs)
+  @extra_blocks.retain(block => needed.has(block))
 }
 
 // Gives out the runs that `shorten` returned.
@@ -276,44 +269,35 @@ pub fn Ledger.hand_out(edit self, handovers: [Handover]) {
     invariant @is_sound_with(waiting[at..]) and @has_handed_out(before, handovers[..at])
 
     spec earlier = self
-    var gain = Gain {}
-    @hand_over(handover.run, handover.heir, edit gain, is_inherited: false)
-    proof handover_is_accounted_for(earlier, self, waiting[at..], handover.heir)
-    proof handovers_add_up(before, earlier, self, handovers[..at], handover)
+    run = Run { ..handover.run, is_inherited: false }
+    _ = @hand_over(run, handover.heir)
+    proof handover_is_accounted_for(earlier, self, waiting[at..], run, handover.heir)
+    proof handovers_add_up(before, earlier, self, handovers[..at], handover, run)
   }
 }
 
-// The run goes at the end of the heir's walk, so positions that the heir has saved stay good.
-fn Ledger.hand_over(edit self, run: Run, heir: Count, edit gain: Gain, is_inherited: Bool = true) {
+// Returns the blocks that the heir has to fetch. The run goes at the end of its walk, so positions
+// that it has saved stay good.
+fn Ledger.hand_over(edit self, run: Run, heir: Count) -> List<Count> {
   require heir < @shares.size and not @shares[heir].has_dropped_out
   proved require @layout.is_dealt(run.tile), run.size() > 0
-  proved require gain.pair_count + run.size() <= Int.max_value()
 
   claim never panics
-  claim @is_after_handover(old self, run, heir)
-  claim gain.pair_count == old gain.pair_count + run.size()
-  claim (old gain.blocks).is_prefix_of(gain.blocks)
-  claim @has_new_blocks(old self, heir, gain.blocks[old gain.blocks.size..])
+  claim @is_after_handover(old self, run, heir) and @has_new_blocks(old self, heir, result)
 
   prove @layout.has_pair(run.tile.pair_at(run.start))
   spec before = self
   @owners.get_or_insert(run.tile, Owners.new()).assign(run, heir)
-  if not is_inherited {
-    edit uninherited = @uninherited.get_or_insert(heir, [])
-    uninherited.grow_to(@shares[heir].runs.size, false)
-    uninherited.push(true)
-  }
+  edit share = @shares[heir]
+  share.runs.push(run)
 
-  @shares[heir].runs.push(run)
-  gain.pair_count += run.size()
+  var fetched = List<Count>()
   [low, high] = @layout.blocks_read_by(run)
-  if not @layout.holds(heir, low) and @shares[heir].extra_blocks.add(low) { gain.blocks.push(low) }
-  if not @layout.holds(heir, high) and @shares[heir].extra_blocks.add(high) {
-    gain.blocks.push(high)
-  }
-
+  if not @layout.holds(heir, low) and share.extra_blocks.add(low) { fetched.push(low) }
+  if not @layout.holds(heir, high) and share.extra_blocks.add(high) { fetched.push(high) }
   proof new_blocks_are_needed(@layout, before.shares[heir], @shares[heir], run)
   proof owners_follow_the_record(before, self, run, heir)
+  fetched
 }
 
 // The claims above are written in terms of these definitions, which are never compiled.
@@ -321,9 +305,7 @@ fn Ledger.hand_over(edit self, run: Run, heir: Count, edit gain: Gain, is_inheri
 pub spec fn Ledger.work(self, worker: Count) -> [Run] {
   require worker < @shares.size
 
-  share = @shares[worker]
-  if share.has_dropped_out { return share.runs }
-  @layout.own_runs(worker)[..@uncut_tiles(worker)] + share.runs
+  @layout.own_runs(worker)[..@uncut_tiles(worker)] + @shares[worker].runs
 }
 
 pub spec fn Ledger.pairs(self, worker: Count) -> [Pair] {
@@ -366,6 +348,17 @@ spec fn needs_its_blocks(share: Share, layout: Layout) -> Bool {
 
   every block in share.extra_blocks {
     any pair in pairs_in(share.runs) { layout.reads(pair, block) }
+  }
+}
+
+// Whether a share still has each extra block that it had and that its stored runs read.
+spec fn keeps_read_blocks(share: Share, before: Share, layout: Layout) -> Bool {
+  every run in share.runs {
+    every pair: Pair {
+      every block in before.extra_blocks {
+        if run.tile.has(pair) and layout.reads(pair, block) { share.extra_blocks.has(block) }
+      }
+    }
   }
 }
 

@@ -1,3 +1,5 @@
+import ./run { total_size }
+
 test "a tile that's handed on twice belongs in part to each of three workers" {
   var ledger = Ledger.new(Layout.new(12, 4))
 

@@ -4,7 +4,12 @@ import ./blocks { Count, Span }
 import ./tile { Pair, Tile, indexes_are_distinct, pairs_among }
 
 // The pairs of a tile from index `start` up to, but not including, `end`.
-pub data Run { tile: Tile, start: Int, end: Int } where 0 <= start <= end <= tile.pair_count()
+pub data Run {
+  tile: Tile,
+  start: Int,
+  end: Int,
+  is_inherited: Bool = false,  // Whether it last moved in a dropout. Its parts keep this.
+} where 0 <= start <= end <= tile.pair_count()
 
 pub fn Run.whole(tile: Tile) -> Run { Run { tile, start: 0, end: tile.pair_count() } }
 

@@ -70,36 +70,24 @@ pub proof fn cut_is_accounted_for(
   }
 }
 
-proof fn shortening_is_a_cut(
-  before: Ledger,
-  after: Ledger,
-  worker: Count,
-  whole: Size,
-  needed: Set<Count>,
-  freed: [Run],
-) {
+// A return counts as a shortening that frees nothing.
+proof fn shortening_is_a_cut(before: Ledger, after: Ledger, worker: Count, freed: [Run]) {
   require identical(after.layout, before.layout), identical(after.owners, before.owners)
-  require worker < before.shares.size, whole <= before.uncut_tiles(worker)
+  require worker < before.shares.size, after.uncut_tiles(worker) <= before.uncut_tiles(worker)
   require every other in 0..after.shares.size {
     other == worker or identical(after.shares[other], before.shares[other])
   }
 
   spec (was, now) = (before.shares[worker], after.shares[worker])
   spec runs = before.work(worker)
+  spec whole = after.uncut_tiles(worker)
 
-  require not was.has_dropped_out, not now.has_dropped_out, after.uncut_tiles(worker) == whole
   require pairs_in(now.runs) + pairs_in(freed) == pairs_in(runs[whole..])
   require every part in now.runs + freed {
     any run in runs[whole..] { run.tile == part.tile }
   }
 
-  require every run in now.runs {
-    before.layout.is_dealt(run.tile) and before.layout.has_blocks_of(needed, run.tile)
-  }
-
-  require every block in was.extra_blocks {
-    if needed.has(block) { now.extra_blocks.has(block) }
-  }
+  require keeps_read_blocks(now, was, before.layout)
 
   claim after.is_after_cut(before, worker, freed)
   claim after.pairs(worker) == pairs_in(runs[..whole]) + pairs_in(now.runs)
@@ -114,46 +102,6 @@ proof fn shortening_is_a_cut(
   prove every run in now.runs {
     if before.can_compare(worker, run.tile) { after.can_compare(worker, run.tile) }
   }
-}
-
-proof fn restoring_cuts_nothing(before: Ledger, after: Ledger, worker: Count, needed: Set<Count>) {
-  require before.is_sound(), worker < before.shares.size
-  require identical(after.layout, before.layout), identical(after.owners, before.owners)
-  require every other in 0..after.shares.size {
-    other == worker or identical(after.shares[other], before.shares[other])
-  }
-
-  require after.work(worker) == before.work(worker)
-  require every run in before.work(worker) { before.layout.has_blocks_of(needed, run.tile) }
-  require every block in before.shares[worker].extra_blocks {
-    if needed.has(block) { after.shares[worker].extra_blocks.has(block) }
-  }
-
-  claim after.is_sound() and after.is_after_cut(before, worker, [])
-
-  prove every run in after.work(worker) { after.can_compare(worker, run.tile) } by {
-    needed_blocks_are_enough(before, after, worker, needed, run.tile)
-  }
-
-  cut_is_accounted_for(before, after, worker, [], [])
-}
-
-proof fn needed_blocks_are_enough(
-  before: Ledger,
-  after: Ledger,
-  worker: Count,
-  needed: Set<Count>,
-  tile: Tile,
-) {
-  require identical(after.layout, before.layout), worker < before.shares.size
-  require before.layout.is_dealt(tile), before.layout.has_blocks_of(needed, tile)
-  require every block in before.shares[worker].extra_blocks {
-    if needed.has(block) { after.shares[worker].extra_blocks.has(block) }
-  }
-
-  require before.can_compare(worker, tile)
-
-  claim after.can_compare(worker, tile)
 }
 
 proof fn owners_follow_the_record(before: Ledger, after: Ledger, run: Run, heir: Count) {
@@ -195,9 +143,10 @@ proof fn handovers_add_up(
   after: Ledger,
   earlier: [Handover],
   handover: Handover,
+  run: Run,
 ) {
-  require before.has_handed_out(first, earlier), handover.run.size() > 0
-  require after.is_after_handover(before, handover.run, handover.heir)
+  require before.has_handed_out(first, earlier), run.size() == handover.run.size() > 0
+  require after.is_after_handover(before, run, handover.heir)
 
   claim after.has_handed_out(first, earlier + [handover])
 
@@ -206,21 +155,32 @@ proof fn handovers_add_up(
   } by {
     prove before.has_grown_by(first, worker, pairs_for(worker, earlier))
     if worker == handover.heir {
-      prove after.pairs(worker) == before.pairs(worker) + handover.run.pairs()
+      prove after.pairs(worker) == before.pairs(worker) + run.pairs()
     }
   }
 }
 
-proof fn handover_is_accounted_for(before: Ledger, after: Ledger, waiting: [Run], heir: Count) {
-  require waiting.size > 0
-  require before.is_sound_with(waiting), after.is_after_handover(before, waiting[0], heir)
+// Whether a run is the first that's waiting, apart from whether it's inherited.
+spec fn is_first_of(run: Run, waiting: [Run]) -> Bool {
+  waiting.size > 0 and run == Run { ..waiting[0], is_inherited: run.is_inherited }
+}
+
+proof fn handover_is_accounted_for(
+  before: Ledger,
+  after: Ledger,
+  waiting: [Run],
+  run: Run,
+  heir: Count,
+) {
+  require is_first_of(run, waiting)
+  require before.is_sound_with(waiting), after.is_after_handover(before, run, heir)
 
   claim after.is_sound_with(waiting[1..])
 
   prove every worker in 0..after.shares.size {
     every pair: Pair { after.accounts_for(worker, pair, waiting[1..]) }
   } by {
-    pair_follows_its_run(before, after, waiting, heir, worker, pair)
+    pair_follows_its_run(before, after, waiting, run, heir, worker, pair)
   }
 
   prove every worker in 0..after.shares.size {
@@ -236,22 +196,22 @@ proof fn pair_follows_its_run(
   before: Ledger,
   after: Ledger,
   waiting: [Run],
+  run: Run,
   heir: Count,
   worker: Count,
   pair: Pair,
 ) {
-  require worker < before.shares.size, waiting.size > 0, before.layout.is_dealt(waiting[0].tile)
+  require worker < before.shares.size, is_first_of(run, waiting), before.layout.is_dealt(run.tile)
   require before.accounts_for(worker, pair, waiting)
   require if before.layout.has_pair(pair) {
     before.owner(pair) < before.shares.size
       and before.accounts_for(before.owner(pair), pair, waiting)
   }
 
-  require after.is_after_handover(before, waiting[0], heir)
+  require after.is_after_handover(before, run, heir)
 
   claim after.accounts_for(worker, pair, waiting[1..])
 
-  run = waiting[0]
   prove times_in(waiting, pair) == Int(run.has(pair)) + times_in(waiting[1..], pair)
 
   // A waiting pair is in no walk, so handing it over takes it from nobody else.
