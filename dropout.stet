@@ -1,7 +1,7 @@
 // Reassigns the pairs of a worker that has dropped out, and reports who got what.
 
 import ./blocks { Count }
-import ./heirs { Job }
+import ./heirs { LostRun }
 import ./ledger {
   Gain, Ledger, loads_are_within_the_walks, work_reads_held_blocks, stored_runs_are_in_the_walk,
   walks_fit_in_an_int,
@@ -44,22 +44,22 @@ fn choose_heirs(ledger: Ledger, worker: Count, runs: [Run]) -> List<Count> {
   claim result.size == runs.size
   claim every heir in result { ledger.can_inherit(heir, worker) }
 
-  jobs = jobs_for(ledger, worker, runs)
+  lost_runs = lost_runs_of(ledger, worker, runs)
   inherited = loads_without(ledger, worker)
   proof walks_fit_in_an_int(ledger)
   holders = holders_of(ledger, ledger.blocks(worker))
-  prove heirs.loads_fit(jobs, inherited)
-  heirs.choose(jobs, inherited, holders)
+  prove heirs.loads_fit(lost_runs, inherited)
+  heirs.choose(lost_runs, inherited, holders)
 }
 
-fn jobs_for(ledger: Ledger, worker: Count, runs: [Run]) -> List<Job> {
+fn lost_runs_of(ledger: Ledger, worker: Count, runs: [Run]) -> List<LostRun> {
   proved require worker < ledger.shares.size, ledger.is_sound()
   proved require every run in runs { ledger.is_part_of_work(worker, run) }
 
   claim never panics
-  claim result.size == runs.size and result.sum(job => job.pair_count) == pairs_in(runs).size
-  claim every job in result {
-    every block in job.blocks { block < ledger.shares.size and ledger.holds(worker, block) }
+  claim result.size == runs.size and result.sum(lost => lost.pair_count) == pairs_in(runs).size
+  claim every lost in result {
+    every block in lost.blocks { block < ledger.shares.size and ledger.holds(worker, block) }
   }
 
   proof sizes_add_up(runs)
@@ -67,7 +67,7 @@ fn jobs_for(ledger: Ledger, worker: Count, runs: [Run]) -> List<Job> {
     work_reads_held_blocks(ledger, worker, run)
   }
 
-  runs.map(run => Job { pair_count: run.size(), blocks: ledger.layout.blocks_read_by(run) })
+  runs.map(run => LostRun { pair_count: run.size(), blocks: ledger.layout.blocks_read_by(run) })
 }
 
 // How many pairs each worker has inherited, or none if it can't inherit from this one.

@@ -39,7 +39,8 @@ pub data Share {
 // What one survivor gains from one dropout.
 pub data Gain { pair_count: Int = 0, blocks: List<Count> = [] }
 
-pub data Handover { run: Run, heir: Count }
+// A run that a rebalance moves, and the worker that takes it.
+pub data Handover { run: Run, taker: Count }
 
 pub fn Ledger.new(take layout: Layout) -> Ledger {
   claim terminates
@@ -120,7 +121,7 @@ pub fn Ledger.owner(self, pair: Pair) -> Count {
   slot = @layout.slot_of(pair)
   tile = @layout.tile(slot.worker, slot.distance)
   owners = @owners.get(tile) else return slot.worker
-  owners.heir_of(tile.index_of(pair)) else slot.worker
+  owners.owner_of(tile.index_of(pair)) else slot.worker
 }
 
 // Leaves a worker with just the runs that it has finished, and gives each of its other runs to the
@@ -256,8 +257,8 @@ pub fn Ledger.hand_out(edit self, handovers: [Handover]) {
   proved require @is_sound_with(waiting)
   proved require every handover in handovers {
     handover.run.size() > 0
-      and handover.heir < @shares.size
-      and not @shares[handover.heir].has_dropped_out
+      and handover.taker < @shares.size
+      and not @shares[handover.taker].has_dropped_out
   }
 
   claim never panics
@@ -270,33 +271,33 @@ pub fn Ledger.hand_out(edit self, handovers: [Handover]) {
 
     spec earlier = self
     run = Run { ..handover.run, is_inherited: false }
-    _ = @hand_over(run, handover.heir)
-    proof handover_is_accounted_for(earlier, self, waiting[at..], run, handover.heir)
+    _ = @hand_over(run, handover.taker)
+    proof handover_is_accounted_for(earlier, self, waiting[at..], run, handover.taker)
     proof handovers_add_up(before, earlier, self, handovers[..at], handover, run)
   }
 }
 
-// Returns the blocks that the heir has to fetch. The run goes at the end of its walk, so positions
-// that it has saved stay good.
-fn Ledger.hand_over(edit self, run: Run, heir: Count) -> List<Count> {
-  require heir < @shares.size and not @shares[heir].has_dropped_out
+// Gives a run to an heir or a taker, and returns the blocks that it has to fetch. The run goes at
+// the end of its walk, so positions that it has saved stay good.
+fn Ledger.hand_over(edit self, run: Run, receiver: Count) -> List<Count> {
+  require receiver < @shares.size and not @shares[receiver].has_dropped_out
   proved require @layout.is_dealt(run.tile), run.size() > 0
 
   claim never panics
-  claim @is_after_handover(old self, run, heir) and @has_new_blocks(old self, heir, result)
+  claim @is_after_handover(old self, run, receiver) and @has_new_blocks(old self, receiver, result)
 
   prove @layout.has_pair(run.tile.pair_at(run.start))
   spec before = self
-  @owners.get_or_insert(run.tile, Owners.new()).assign(run, heir)
-  edit share = @shares[heir]
+  @owners.get_or_insert(run.tile, Owners.new()).assign(run, receiver)
+  edit share = @shares[receiver]
   share.runs.push(run)
 
   var fetched = List<Count>()
   [low, high] = @layout.blocks_read_by(run)
-  if not @layout.holds(heir, low) and share.extra_blocks.add(low) { fetched.push(low) }
-  if not @layout.holds(heir, high) and share.extra_blocks.add(high) { fetched.push(high) }
-  proof new_blocks_are_needed(@layout, before.shares[heir], @shares[heir], run)
-  proof owners_follow_the_record(before, self, run, heir)
+  if not @layout.holds(receiver, low) and share.extra_blocks.add(low) { fetched.push(low) }
+  if not @layout.holds(receiver, high) and share.extra_blocks.add(high) { fetched.push(high) }
+  proof new_blocks_are_needed(@layout, before.shares[receiver], @shares[receiver], run)
+  proof owners_follow_the_record(before, self, run, receiver)
   fetched
 }
 
@@ -366,8 +367,8 @@ spec fn keeps_read_blocks(share: Share, before: Share, layout: Layout) -> Bool {
 // that its runs read.
 pub spec fn Ledger.is_sound(self) -> Bool { @is_sound_with([]) }
 
-// The same, in the middle of a change, while some runs are waiting for heirs. Until then, their
-// pairs count as their owners'.
+// The same, in the middle of a change, while some runs are waiting to be handed over. Until then,
+// their pairs count as their owners'.
 pub spec fn Ledger.is_sound_with(self, waiting: [Run]) -> Bool {
   (every worker in 0..@shares.size {
     every pair: Pair { @accounts_for(worker, pair, waiting) }
@@ -507,26 +508,26 @@ pub spec fn Ledger.has_grown_by(self, before: Ledger, worker: Count, pair_count:
 pub spec fn pairs_for(worker: Int, handovers: [Handover]) -> Int {
   claim result >= 0
 
-  handovers.sum(handover => if handover.heir == worker { handover.run.size() } else { 0 })
+  handovers.sum(handover => if handover.taker == worker { handover.run.size() } else { 0 })
 }
 
 // What `hand_over` changes, and what it leaves alone.
-spec fn Ledger.is_after_handover(self, before: Ledger, run: Run, heir: Count) -> Bool {
+spec fn Ledger.is_after_handover(self, before: Ledger, run: Run, receiver: Count) -> Bool {
   identical(@layout, before.layout)
-    and heir < @shares.size
-    and not @shares[heir].has_dropped_out
+    and receiver < @shares.size
+    and not @shares[receiver].has_dropped_out
     and (every worker in 0..@shares.size {
-      worker == heir or identical(@shares[worker], before.shares[worker])
+      worker == receiver or identical(@shares[worker], before.shares[worker])
     })
-    and @can_compare(heir, run.tile)
+    and @can_compare(receiver, run.tile)
     and (every pair: Pair {
       if @layout.has_pair(pair) {
-        @owner(pair) == if run.has(pair) { heir } else { before.owner(pair) }
+        @owner(pair) == if run.has(pair) { receiver } else { before.owner(pair) }
       }
     })
     and every worker in 0..@shares.size {
       @work(worker)
-          == (if worker == heir { before.work(worker) + [run] } else { before.work(worker) })
+          == (if worker == receiver { before.work(worker) + [run] } else { before.work(worker) })
         and @shares[worker].has_dropped_out == before.shares[worker].has_dropped_out
         and every block in before.shares[worker].extra_blocks {
           @shares[worker].extra_blocks.has(block)

@@ -20,7 +20,7 @@ test "a tile that's handed on twice belongs in part to each of three workers" {
 }
 
 fn move(edit ledger: Ledger, from: Count, length: Int, to: Count) {
-  ledger.hand_out(ledger.shorten(from, length).map(run => Handover { run, heir: to }))
+  ledger.hand_out(ledger.shorten(from, length).map(run => Handover { run, taker: to }))
 }
 
 test "a walk is shortened partway through a tile, and the blocks follow the pairs" {

@@ -54,7 +54,7 @@ pub fn Pool.give(edit self, offer: Size, worker: Count) {
   run = @offers[offer]
   count = min(run.size(), @rooms[worker])
   if count == 0 { return }
-  @handovers.push(Handover { run: Run { ..run, end: run.start + count }, heir: worker })
+  @handovers.push(Handover { run: Run { ..run, end: run.start + count }, taker: worker })
   @offers[offer] = Run { ..run, start: run.start + count }
   @rooms[worker] -= count
 }
@@ -95,8 +95,8 @@ pub spec fn shares_out(handovers: [Handover], offers: [Run], rooms: [Int]) -> Bo
 
 pub spec fn is_cut_from(handover: Handover, offers: [Run], rooms: [Int]) -> Bool {
   handover.run.size() > 0
-    and handover.heir < rooms.size
-    and rooms[handover.heir] > 0
+    and handover.taker < rooms.size
+    and rooms[handover.taker] > 0
     and any run in offers { run.tile == handover.run.tile }
 }
 

@@ -12,7 +12,7 @@ fn chosen(offers: [(Count, Count)], take rooms: List<Int>) -> List<(Int, Int, In
 
   choose(ledger, runs, rooms).map(handover => {
     [low, high] = ledger.layout.blocks_read_by(handover.run)
-    (handover.heir, low, high, handover.run.size())
+    (handover.taker, low, high, handover.run.size())
   })
 }
 

@@ -1,19 +1,19 @@
-// Shows that the survivors have room for all of the jobs.
+// Shows that the survivors have room for all of the runs.
 
 part of heirs
 
-spec fn pairs_of(jobs: [Job], at: Int) -> Int {
+spec fn pairs_of(runs: [LostRun], at: Int) -> Int {
   claim result >= 0
 
-  jobs.get(at)?.pair_count else 0
+  runs.get(at)?.pair_count else 0
 }
 
-proof fn order_has_every_job(jobs: [Job], order: [Int]) {
-  require is_permutation(order, range_list(0, jobs.size))
+proof fn order_has_every_run(runs: [LostRun], order: [Int]) {
+  require is_permutation(order, range_list(0, runs.size))
 
-  claim order.sum(at => pairs_of(jobs, at)) == jobs.sum(job => job.pair_count)
-  claim every at in 0..jobs.size { order.has(at) }
-  claim every at in order { 0 <= at < jobs.size }
+  claim order.sum(at => pairs_of(runs, at)) == runs.sum(run => run.pair_count)
+  claim every at in 0..runs.size { order.has(at) }
+  claim every at in order { 0 <= at < runs.size }
 }
 
 proof fn survivors_have_all_of_the_load(inherited: [Int?]) {

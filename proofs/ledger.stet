@@ -104,7 +104,7 @@ proof fn shortening_is_a_cut(before: Ledger, after: Ledger, worker: Count, freed
   }
 }
 
-proof fn owners_follow_the_record(before: Ledger, after: Ledger, run: Run, heir: Count) {
+proof fn owners_follow_the_record(before: Ledger, after: Ledger, run: Run, receiver: Count) {
   require identical(after.layout, before.layout), before.layout.is_dealt(run.tile)
   require after.owners.has(run.tile)
   require every tile: Tile {
@@ -112,11 +112,11 @@ proof fn owners_follow_the_record(before: Ledger, after: Ledger, run: Run, heir:
   }
 
   require every index in 0..run.tile.pair_count() {
-    after.owners[run.tile].heir_of(index)
+    after.owners[run.tile].owner_of(index)
       == if run.start <= index < run.end {
-        some(heir)
+        some(receiver)
       } else if before.owners.has(run.tile) {
-        before.owners[run.tile].heir_of(index)
+        before.owners[run.tile].owner_of(index)
       } else {
         none
       }
@@ -124,13 +124,13 @@ proof fn owners_follow_the_record(before: Ledger, after: Ledger, run: Run, heir:
 
   claim every pair: Pair {
     if after.layout.has_pair(pair) {
-      after.owner(pair) == if run.has(pair) { heir } else { before.owner(pair) }
+      after.owner(pair) == if run.has(pair) { receiver } else { before.owner(pair) }
     }
   } by {
     slot = before.layout.slot_of(pair)
     if before.layout.tile(slot.worker, slot.distance) == run.tile {
       prove after.owner(pair)
-        == (after.owners[run.tile].heir_of(run.tile.index_of(pair)) else slot.worker)
+        == (after.owners[run.tile].owner_of(run.tile.index_of(pair)) else slot.worker)
     } else {
       prove not run.has(pair)
     }
@@ -146,7 +146,7 @@ proof fn handovers_add_up(
   run: Run,
 ) {
   require before.has_handed_out(first, earlier), run.size() == handover.run.size() > 0
-  require after.is_after_handover(before, run, handover.heir)
+  require after.is_after_handover(before, run, handover.taker)
 
   claim after.has_handed_out(first, earlier + [handover])
 
@@ -154,7 +154,7 @@ proof fn handovers_add_up(
     after.has_grown_by(first, worker, pairs_for(worker, earlier + [handover]))
   } by {
     prove before.has_grown_by(first, worker, pairs_for(worker, earlier))
-    if worker == handover.heir {
+    if worker == handover.taker {
       prove after.pairs(worker) == before.pairs(worker) + run.pairs()
     }
   }
@@ -170,17 +170,17 @@ proof fn handover_is_accounted_for(
   after: Ledger,
   waiting: [Run],
   run: Run,
-  heir: Count,
+  receiver: Count,
 ) {
   require is_first_of(run, waiting)
-  require before.is_sound_with(waiting), after.is_after_handover(before, run, heir)
+  require before.is_sound_with(waiting), after.is_after_handover(before, run, receiver)
 
   claim after.is_sound_with(waiting[1..])
 
   prove every worker in 0..after.shares.size {
     every pair: Pair { after.accounts_for(worker, pair, waiting[1..]) }
   } by {
-    pair_follows_its_run(before, after, waiting, run, heir, worker, pair)
+    pair_follows_its_run(before, after, waiting, run, receiver, worker, pair)
   }
 
   prove every worker in 0..after.shares.size {
@@ -197,7 +197,7 @@ proof fn pair_follows_its_run(
   after: Ledger,
   waiting: [Run],
   run: Run,
-  heir: Count,
+  receiver: Count,
   worker: Count,
   pair: Pair,
 ) {
@@ -208,7 +208,7 @@ proof fn pair_follows_its_run(
       and before.accounts_for(before.owner(pair), pair, waiting)
   }
 
-  require after.is_after_handover(before, run, heir)
+  require after.is_after_handover(before, run, receiver)
 
   claim after.accounts_for(worker, pair, waiting[1..])
 
@@ -222,7 +222,7 @@ proof fn pair_follows_its_run(
   }
 
   prove after.work(worker)
-    == if worker == heir { before.work(worker) + [run] } else { before.work(worker) }
+    == if worker == receiver { before.work(worker) + [run] } else { before.work(worker) }
 }
 
 proof fn blocks_are_kept(before: Ledger, after: Ledger, worker: Count, tile: Tile) {

@@ -77,8 +77,8 @@ proof fn handovers_are_allowed(
   claim ledger.is_sound_with(runs)
   claim every handover in handovers {
     handover.run.size() > 0
-      and handover.heir < ledger.shares.size
-      and not ledger.shares[handover.heir].has_dropped_out
+      and handover.taker < ledger.shares.size
+      and not ledger.shares[handover.taker].has_dropped_out
   }
 
   prove every pair: Pair {
