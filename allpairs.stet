@@ -15,7 +15,7 @@ import ./ledger {
   walk_has_just_the_owned_pairs, walk_reads_every_extra_block, walk_reads_only_held_blocks,
   walks_fit_in_an_int,
 }
-import ./portions { Load, goes_first, is_fair, is_near, max_speed, surplus }
+import ./portions { Load, divide, goes_first, is_fair, is_near, max_speed, surplus }
 import ./problem
 import ./rebalance { Goal, are_goals_of, meets, meets_goals }
 import ./run { total_size }
@@ -165,7 +165,7 @@ pub fn Plan.blocks(self, worker: Int) -> List<Block> fails Problem {
     }
   }
 
-  @described(@ledger.blocks(@checked_worker(worker)))
+  @block_list(@ledger.blocks(@checked_worker(worker)))
 }
 
 // The block that an item is in.
@@ -297,7 +297,7 @@ pub fn Plan.drop_out(edit self, worker: Int, finished: Int = 0) -> List<Takeover
     if (old self).is_out(other) { @pairs(other) == (old self).pairs(other) }
   }
 
-  // The report has each heir once, says exactly what it gained, and leaves out nobody who changed.
+  // The result has each heir once, says exactly what it gained, and leaves out nobody who changed.
   claim if succeeds {
     every at in 1..result.size { result[at - 1].worker < result[at].worker }
   }
@@ -325,12 +325,12 @@ pub fn Plan.drop_out(edit self, worker: Int, finished: Int = 0) -> List<Takeover
   proof only_heirs_change(before, @ledger, worker, gains)
   @dropouts.push(Dropout { worker, finished })
   @history.push(:dropout(Dropout { worker, finished }))
-  takeovers = @report(gains)
-  proof report_is_exact(old self, self, worker, gains, takeovers)
+  takeovers = @takeovers(gains)
+  proof takeovers_are_exact(old self, self, worker, gains, takeovers)
   takeovers
 }
 
-fn Plan.report(self, gains: Map<Count, Gain>) -> List<Takeover> {
+fn Plan.takeovers(self, gains: Map<Count, Gain>) -> List<Takeover> {
   proved require every _, gain in gains {
     every index in gain.blocks { index < @worker_count() }
   }
@@ -341,18 +341,18 @@ fn Plan.report(self, gains: Map<Count, Gain>) -> List<Takeover> {
   claim every takeover in result {
     0 <= takeover.worker <= max_count
       and gains.has(takeover.worker)
-      and @describes(takeover, gains[takeover.worker])
+      and @matches_gain(takeover, gains[takeover.worker])
   }
 
   heirs = gains.keys().sorted()
 
-  // Inside `gains.map`, an importer's release couldn't prove what `described` requires.
+  // Inside `gains.map`, an importer's release couldn't prove what `block_list` requires.
   var takeovers = List<Takeover>()
   for done, heir in heirs {
     invariant takeovers.size == done and every at in 0..done { takeovers[at].worker == heirs[at] }
 
     gain = gains[heir]
-    extra_blocks = @described(gain.blocks)
+    extra_blocks = @block_list(gain.blocks)
     takeovers.push(Takeover { worker: heir, pair_count: gain.pair_count, extra_blocks })
   }
 
@@ -476,15 +476,15 @@ pub fn Plan.rebalance(edit self, reports: [Report]) -> List<Change> fails Proble
   proof order_changes_no_verdict(self, reports, ordered)
   loads = @checked_loads(ordered)
   proof loads_fit(self, ordered, loads)
-  shares = portions.divide(loads)
-  goals = goals_for(ordered, loads, shares)
-  proof goals_are_allowed(self, ordered, loads, shares, goals)
+  portions = divide(loads)
+  goals = goals_for(ordered, loads, portions)
+  proof goals_are_allowed(self, ordered, loads, portions, goals)
   old_extras = goals.map(goal => @ledger.shares[goal.worker].extra_blocks)
   rebalance.resize(edit @ledger, goals)
   proof same_workers_survive(before.ledger, @ledger, goals)
   spec listed = ordered
   @history.push(:rebalance(ordered))
-  proof shares_are_fair(before, self, listed, loads, shares, goals)
+  proof shares_are_fair(before, self, listed, loads, portions, goals)
   proof order_changes_no_share(before, self, reports, listed)
   proof only_reporters_change(before, self, reports, listed, goals)
   @changes(proof_only(before), goals, old_extras)
@@ -520,24 +520,24 @@ fn Plan.checked_loads(self, reports: [Report]) -> List<Load> fails Problem {
   loads
 }
 
-fn goals_for(reports: [Report], loads: [Load], shares: [Int]) -> List<Goal> {
-  proved require loads.size == reports.size, shares.size == reports.size
+fn goals_for(reports: [Report], loads: [Load], portions: [Int]) -> List<Goal> {
+  proved require loads.size == reports.size, portions.size == reports.size
   proved require every at, report in reports {
     0 <= report.worker <= max_count
       and report.position >= 0
-      and shares[at] >= 0
-      and report.position + max(loads[at].unfinished, shares[at]) <= Int.max_value()
+      and portions[at] >= 0
+      and report.position + max(loads[at].unfinished, portions[at]) <= Int.max_value()
   }
 
   claim never panics
-  claim are_goals_for(result, reports, loads, shares)
+  claim are_goals_for(result, reports, loads, portions)
 
   var goals = List<Goal>()
   for at, report in reports {
     goals.push(Goal {
       worker: report.worker,
       before: report.position + loads[at].unfinished,
-      after: report.position + shares[at],
+      after: report.position + portions[at],
     })
   }
 
@@ -592,13 +592,13 @@ fn Plan.change(self, before: ProofOnly<Plan>, goal: Goal, old_extras: Set<Count>
   extras = @ledger.shares[worker].extra_blocks
   if goal.after > goal.before {
     blocks_to_fetch = @difference(extras, old_extras)
-    proof growth_is_described(before, self, worker, goal.after - goal.before, blocks_to_fetch)
+    proof growth_is_listed(before, self, worker, goal.after - goal.before, blocks_to_fetch)
     Change { worker, pairs_gained: goal.after - goal.before, blocks_to_fetch }
   } else {
     blocks_to_release = @difference(old_extras, extras)
 
     // A loss is a gain with the two plans swapped.
-    proof growth_is_described(self, before, worker, goal.before - goal.after, blocks_to_release)
+    proof growth_is_listed(self, before, worker, goal.before - goal.after, blocks_to_release)
     Change { worker, pairs_lost: goal.before - goal.after, blocks_to_release }
   }
 }
@@ -609,7 +609,7 @@ fn Plan.difference(self, indexes: Set<Count>, left_out: Set<Count>) -> List<Bloc
   claim never panics
   claim @lists_difference(result, indexes, left_out)
 
-  @described(indexes.keys().filter(index => not left_out.has(index)))
+  @block_list(indexes.keys().filter(index => not left_out.has(index)))
 }
 
 fn Plan.has_worker(self, worker: Int) -> Bool { 0 <= worker < @worker_count() }
@@ -634,7 +634,7 @@ fn Plan.block(self, index: Count) -> Block {
   Block { index, start: span.start, end: span.end }
 }
 
-fn Plan.described(self, indexes: [Count]) -> List<Block> {
+fn Plan.block_list(self, indexes: [Count]) -> List<Block> {
   proved require every index in indexes { index < @worker_count() }
 
   claim never panics
@@ -730,7 +730,7 @@ pub spec fn Plan.has_same_share(self, before: Plan, worker: Int) -> Bool {
     and every item in 0..@item_count() { @holds(worker, item) == before.holds(worker, item) }
 }
 
-spec fn Plan.describes(self, takeover: Takeover, gain: Gain) -> Bool {
+spec fn Plan.matches_gain(self, takeover: Takeover, gain: Gain) -> Bool {
   takeover.pair_count == gain.pair_count
     and (if gain.blocks.all_distinct(index => index) { @is_block_list(takeover.extra_blocks) })
     and every item in 0..@item_count() {

@@ -1,4 +1,4 @@
-// Reassigns the pairs of a worker that has dropped out, and reports who got what.
+// Reassigns the pairs of a worker that has dropped out, and says who got what.
 
 import ./blocks { Count }
 import ./heirs { LostRun }
@@ -21,7 +21,7 @@ pub fn reassign(edit ledger: Ledger, worker: Count, position: Int) -> Map<Count,
   }
 
   claim ledger.is_sound() and ledger.only_moved_from(old ledger, worker)
-  claim ledger.is_reported_by(result, old ledger, worker)
+  claim ledger.has_gains(result, old ledger, worker)
   claim ledger.shares[worker].has_dropped_out
   claim identical(ledger.shares[worker].extra_blocks, (old ledger).shares[worker].extra_blocks)
   claim if position <= (old ledger).pairs(worker).size {

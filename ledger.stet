@@ -146,7 +146,7 @@ pub fn Ledger.retire(
 
   claim never panics
   claim @is_sound() and @only_moved_from(old self, worker)
-  claim @is_reported_by(result, old self, worker)
+  claim @has_gains(result, old self, worker)
   claim @work(worker) == old finished and @shares[worker].has_dropped_out
   claim identical(@shares[worker].extra_blocks, old @shares[worker].extra_blocks)
 
@@ -159,7 +159,7 @@ pub fn Ledger.retire(
   proof leaving_is_accounted_for(before, self, worker, unfinished)
   var gains = Map<Count, Gain>()
   for at, run in unfinished {
-    invariant @is_reported_by(gains, before, worker)
+    invariant @has_gains(gains, before, worker)
     invariant every _, gain in gains { gain.pair_count <= pairs_in(unfinished[..at]).size }
 
     // No run comes back to the lost worker.
@@ -178,7 +178,9 @@ pub fn Ledger.retire(
     edit gain = gains.get_or_insert(heir, Gain {})
     gain.pair_count += run.size()
     gain.blocks.append(fetched)
-    proof handover_is_reported(before, earlier, self, worker, earlier_gains, gains, inherited, heir)
+    proof handover_is_in_the_gains(
+      before, earlier, self, worker, earlier_gains, gains, inherited, heir,
+    )
     proof handover_is_accounted_for(earlier, self, unfinished[at..], inherited, heir)
     proof moves_add_up(before, earlier, self, worker)
   }
@@ -432,12 +434,7 @@ pub spec fn Ledger.only_moved_from(self, before: Ledger, lost: Count) -> Bool {
 }
 
 // Whether the gains say exactly how the other workers have changed.
-pub spec fn Ledger.is_reported_by(
-  self,
-  gains: Map<Count, Gain>,
-  before: Ledger,
-  lost: Count,
-) -> Bool {
+pub spec fn Ledger.has_gains(self, gains: Map<Count, Gain>, before: Ledger, lost: Count) -> Bool {
   opaque
 
   identical(@layout, before.layout)

@@ -16,18 +16,18 @@ proof fn held_block_is_needed(plan: Plan, worker: Count, block: Block) {
   walk_reads_every_extra_block(plan.ledger, worker)
 }
 
-proof fn report_is_exact(
+proof fn takeovers_are_exact(
   before: Plan,
   after: Plan,
   lost: Count,
   gains: Map<Count, Gain>,
   takeovers: [Takeover],
 ) {
-  require after.ledger.is_reported_by(gains, before.ledger, lost)
+  require after.ledger.has_gains(gains, before.ledger, lost)
   require every takeover in takeovers {
     0 <= takeover.worker <= max_count
       and gains.has(takeover.worker)
-      and after.describes(takeover, gains[takeover.worker])
+      and after.matches_gain(takeover, gains[takeover.worker])
   }
 
   claim every takeover in takeovers { after.has_taken_over(before, takeover) } by {

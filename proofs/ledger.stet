@@ -236,7 +236,7 @@ proof fn blocks_are_kept(before: Ledger, after: Ledger, worker: Count, tile: Til
   claim after.can_compare(worker, tile)
 }
 
-proof fn handover_is_reported(
+proof fn handover_is_in_the_gains(
   first: Ledger,
   before: Ledger,
   after: Ledger,
@@ -247,7 +247,7 @@ proof fn handover_is_reported(
   heir: Count,
 ) {
   require heir != lost, run.size() > 0, gains.has(heir)
-  require before.is_reported_by(gains_before, first, lost), before.only_moved_from(first, lost)
+  require before.has_gains(gains_before, first, lost), before.only_moved_from(first, lost)
   require after.is_after_handover(before, run, heir)
   require every other: Count {
     other == heir or identical(gains.get(other), gains_before.get(other))
@@ -259,7 +259,7 @@ proof fn handover_is_reported(
   require earlier.blocks.is_prefix_of(gains[heir].blocks)
   require after.has_new_blocks(before, heir, gains[heir].blocks[earlier.blocks.size..])
 
-  claim after.is_reported_by(gains, first, lost)
+  claim after.has_gains(gains, first, lost)
 
   prove before.has_new_blocks(first, heir, earlier.blocks)
   prove before.pairs(heir).size == first.pairs(heir).size + earlier.pair_count
@@ -349,7 +349,7 @@ pub proof fn only_heirs_change(
   lost: Count,
   gains: Map<Count, Gain>,
 ) {
-  require after.is_reported_by(gains, before, lost)
+  require after.has_gains(gains, before, lost)
 
   claim identical(after.layout, before.layout)
   claim every worker in 0..after.shares.size {

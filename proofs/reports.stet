@@ -1,4 +1,4 @@
-// Follows a rebalance's reports as they're sorted, and turned into loads, shares and goals.
+// Follows a rebalance's reports as they're sorted, and turned into loads, portions and goals.
 
 part of allpairs
 
@@ -10,14 +10,14 @@ spec fn Plan.are_loads_of(self, loads: [Load], reports: [Report]) -> Bool {
   }
 }
 
-spec fn are_goals_for(goals: [Goal], reports: [Report], loads: [Load], shares: [Int]) -> Bool {
+spec fn are_goals_for(goals: [Goal], reports: [Report], loads: [Load], portions: [Int]) -> Bool {
   goals.size == reports.size
     and loads.size == reports.size
-    and shares.size == reports.size
+    and portions.size == reports.size
     and every at, goal in goals {
       goal.worker == reports[at].worker
         and goal.before == reports[at].position + loads[at].unfinished
-        and goal.after == reports[at].position + shares[at]
+        and goal.after == reports[at].position + portions[at]
     }
 }
 
@@ -76,15 +76,15 @@ proof fn loads_fit(plan: Plan, reports: [Report], loads: [Load]) {
   prove every report in reports { 0 <= report.position <= reports.sum(each => each.position) }
 }
 
-proof fn goals_add_up(goals: [Goal], reports: [Report], loads: [Load], shares: [Int]) {
-  require are_goals_for(goals, reports, loads, shares)
+proof fn goals_add_up(goals: [Goal], reports: [Report], loads: [Load], portions: [Int]) {
+  require are_goals_for(goals, reports, loads, portions)
 
   claim goals.sum(goal => goal.after - goal.before)
-    == shares.sum() - loads.sum(load => load.unfinished)
+    == portions.sum() - loads.sum(load => load.unfinished)
 
   if goals.size > 0 {
     last = goals.size - 1
-    goals_add_up(goals[..last], reports[..last], loads[..last], shares[..last])
+    goals_add_up(goals[..last], reports[..last], loads[..last], portions[..last])
   }
 }
 
@@ -92,15 +92,15 @@ proof fn goals_are_allowed(
   plan: Plan,
   reports: [Report],
   loads: [Load],
-  shares: [Int],
+  portions: [Int],
   goals: [Goal],
 ) {
-  require plan.are_loads_of(loads, reports), are_goals_for(goals, reports, loads, shares)
-  require shares.sum() == loads.sum(load => load.unfinished)
+  require plan.are_loads_of(loads, reports), are_goals_for(goals, reports, loads, portions)
+  require portions.sum() == loads.sum(load => load.unfinished)
 
   claim are_goals_of(goals, plan.ledger) and goals.sum(goal => goal.after - goal.before) == 0
 
-  goals_add_up(goals, reports, loads, shares)
+  goals_add_up(goals, reports, loads, portions)
 }
 
 proof fn same_workers_survive(before: Ledger, after: Ledger, goals: [Goal]) {
@@ -116,11 +116,11 @@ proof fn shares_are_fair(
   after: Plan,
   reports: [Report],
   loads: [Load],
-  shares: [Int],
+  portions: [Int],
   goals: [Goal],
 ) {
-  require before.are_loads_of(loads, reports), is_fair(loads, shares)
-  require are_goals_for(goals, reports, loads, shares),
+  require before.are_loads_of(loads, reports), is_fair(loads, portions)
+  require are_goals_for(goals, reports, loads, portions),
     meets_goals(after.ledger, before.ledger, goals)
 
   claim after.has_fair_shares(before, reports)
@@ -129,14 +129,14 @@ proof fn shares_are_fair(
   }
 
   prove every at, report in reports {
-    after.unfinished(report) == shares[at]
+    after.unfinished(report) == portions[at]
       and before.pairs(report.worker)[..report.position].is_prefix_of(after.pairs(report.worker))
   } by {
     prove meets(after.ledger, before.ledger, goals[at])
   }
 
   loads_add_up(before, reports, loads)
-  prove reports.map(report => after.unfinished(report)) == shares
+  prove reports.map(report => after.unfinished(report)) == portions
 }
 
 proof fn order_changes_no_share(before: Plan, after: Plan, reports: [Report], ordered: [Report]) {
@@ -176,7 +176,7 @@ spec fn Plan.lists_difference(
   }
 }
 
-proof fn growth_is_described(
+proof fn growth_is_listed(
   smaller: Plan,
   larger: Plan,
   worker: Count,
