@@ -11,21 +11,21 @@ pub type Pool {
   pub readonly rooms: List<Int>,   // How many more pairs each worker has to take.
   pub readonly handovers: List<Handover>,
   offers_used_up: Size = 0,
-  pub readonly first_offers: ProofOnly<List<Run>>,
-  pub readonly first_rooms: ProofOnly<List<Int>>,
+  pub readonly starting_offers: ProofOnly<List<Run>>,
+  pub readonly starting_rooms: ProofOnly<List<Int>>,
 }
-  claim @offers.size == @first_offers.size and @rooms.size == @first_rooms.size
+  claim @offers.size == @starting_offers.size and @rooms.size == @starting_rooms.size
   claim @rooms.sum() == @offers.sum(run => run.size())
   claim @offers_used_up <= @offers.size
     and every at in 0..@offers_used_up { @offers[at].size() == 0 }
-  claim every at, run in @offers { run.tile == @first_offers[at].tile }
-  claim every handover in @handovers { is_cut_from(handover, @first_offers, @first_rooms) }
+  claim every at, run in @offers { run.tile == @starting_offers[at].tile }
+  claim every handover in @handovers { is_cut_from(handover, @starting_offers, @starting_rooms) }
   claim every worker, room in @rooms {
-    room >= 0 and room + pairs_for(worker, @handovers) == @first_rooms[worker]
+    room >= 0 and room + pairs_for(worker, @handovers) == @starting_rooms[worker]
   }
   claim every pair: Pair {
     times_in(@offers, pair) + @handovers.count(each => each.run.has(pair))
-      == times_in(@first_offers, pair)
+      == times_in(@starting_offers, pair)
   }
 
 pub fn Pool.new(take offers: List<Run>, take rooms: List<Int>) -> Pool {
@@ -35,8 +35,8 @@ pub fn Pool.new(take offers: List<Run>, take rooms: List<Int>) -> Pool {
   var handovers = List<Handover>()
   handovers.reserve(offers.size + rooms.count(room => room > 0))
   Pool {
-    first_offers: proof_only(offers),
-    first_rooms: proof_only(rooms),
+    starting_offers: proof_only(offers),
+    starting_rooms: proof_only(rooms),
     offers,
     rooms,
     handovers,
@@ -59,8 +59,7 @@ pub fn Pool.give(edit self, offer: Size, worker: Count) {
   @rooms[worker] -= count
 }
 
-// The first offer that has pairs left.
-pub fn Pool.first_offer(edit self) -> Size {
+pub fn Pool.earliest_offer_left(edit self) -> Size {
   proved require any room in @rooms { room > 0 }
 
   claim never panics
@@ -79,8 +78,8 @@ pub fn Pool.first_offer(edit self) -> Size {
 
 // Whether this is the same pool, and nobody's room has grown.
 pub spec fn Pool.follows(self, before: Pool) -> Bool {
-  identical(@first_offers, before.first_offers)
-    and identical(@first_rooms, before.first_rooms)
+  identical(@starting_offers, before.starting_offers)
+    and identical(@starting_rooms, before.starting_rooms)
     and every worker, room in @rooms { room <= before.rooms[worker] }
 }
 
@@ -103,5 +102,5 @@ pub spec fn is_cut_from(handover: Handover, offers: [Run], rooms: [Int]) -> Bool
 pub proof fn full_rooms_use_up_the_pool(pool: Pool) {
   require every room in pool.rooms { room == 0 }
 
-  claim shares_out(pool.handovers, pool.first_offers, pool.first_rooms)
+  claim shares_out(pool.handovers, pool.starting_offers, pool.starting_rooms)
 }

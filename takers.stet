@@ -5,12 +5,11 @@
 // it take the most runs, again and again.
 
 import ./blocks { Count }
+import ./holding { Holding }
 import ./ledger { Handover, Ledger }
 import ./links { Links }
 import ./pool { Pool, full_rooms_use_up_the_pool, shares_out }
 import ./run { Run }
-
-const batch_size = 1024
 
 // Gives each worker exactly as many pairs as it has room for.
 pub fn choose(ledger: Ledger, take offers: List<Run>, take rooms: List<Int>) -> List<Handover> {
@@ -47,13 +46,13 @@ type Chooser {
   pool: Pool,
   links: Links,
   largest_offer: Int,
-  // For each worker with room, its blocks and those that it will fetch.
-  holdings: List<List<Count>>,
+  // For each worker with room, the blocks of its Holding, which is only made for a turn.
+  held_blocks: List<List<Count>>,
 }
-  claim @links.spare_block == @holdings.size == @pool.rooms.size
-  claim @links.ends.size == @pool.offers.size
-  claim every blocks in @holdings {
-    every block in blocks { block <= @links.spare_block }
+  claim @links.block_count == @held_blocks.size == @pool.rooms.size
+  claim @links.offer_count() == @pool.offers.size
+  claim every blocks in @held_blocks {
+    every block in blocks { block < @links.block_count }
   }
 
 fn Chooser.new(ledger: Ledger, take pool: Pool) -> Chooser {
@@ -71,12 +70,12 @@ fn Chooser.new(ledger: Ledger, take pool: Pool) -> Chooser {
     largest_offer = max(largest_offer, run.size())
   }
 
-  var holdings = List<List<Count>>()
+  var held_blocks = List<List<Count>>()
   for worker, room in pool.rooms {
-    holdings.push(if room > 0 { ledger.blocks(worker) } else { [] })
+    held_blocks.push(if room > 0 { ledger.blocks(worker) } else { [] })
   }
 
-  Chooser { pool, links, largest_offer, holdings }
+  Chooser { pool, links, largest_offer, held_blocks }
 }
 
 // Each worker takes the offers whose blocks it starts with.
@@ -85,42 +84,34 @@ fn Chooser.take_without_fetching(edit self) {
   claim terminates
   claim @pool.follows(old @pool)
 
-  for worker in 0..@holdings.size {
+  for worker in 0..@pool.rooms.size {
     if @pool.rooms[worker] == 0 { continue }
-    var is_held = List.filled(@links.spare_block + 1, false)
-    for block in copy @holdings[worker] {
-      is_held[block] = true
-      @take_offers(worker, block, is_held)
+    var holding = Holding.new(@links.block_count)
+    for block in copy @held_blocks[worker] {
+      holding.add(block)
+      @take_offers(worker, block, holding)
     }
   }
 }
 
 // The worker takes the offers between a block and those that it holds, until it has no room.
-fn Chooser.take_offers(edit self, worker: Count, block: Count, is_held: [Bool]) {
-  require worker < @holdings.size, block < is_held.size, is_held.size == @links.spare_block + 1
+fn Chooser.take_offers(edit self, worker: Count, block: Count, holding: Holding) {
+  require worker < @pool.rooms.size, block < holding.block_count() == @links.block_count
 
   claim never panics
   claim terminates
   claim @pool.follows(old @pool)
 
-  @links.tidy(block)
-
-  // A batch's offers load from memory together, and the search still ends soon after the room does.
-  for start in 0..@links.by_block[block].size by batch_size {
+  for number in 0..@links.start_batches(block) {
     if @pool.rooms[worker] == 0 { return }
-    nearby = @links.by_block[block][start..].first_items(batch_size)
-    batch = nearby.filter(link => is_held[link.other])
-    for link in batch {
-      @pool.offers.prefetch(link.offer)
-      @links.ends.prefetch(link.offer)
-    }
-
+    batch = @links.batch(block, number, holding)
+    for link in batch { @pool.offers.prefetch(link.offer) }
     for link in batch { @give(link.offer, worker) }
   }
 }
 
 fn Chooser.give(edit self, offer: Size, worker: Count) {
-  require offer < @pool.offers.size, worker < @holdings.size
+  require offer < @pool.offers.size, worker < @pool.rooms.size
 
   claim never panics
   claim @pool.follows(old @pool)
@@ -138,58 +129,48 @@ fn Chooser.take_turns(edit self, level: Int) {
   claim terminates
   claim @pool.follows(old @pool) and every room in @pool.rooms { room <= level }
 
-  for worker in 0..@holdings.size {
+  for worker in 0..@pool.rooms.size {
     if @pool.rooms[worker] > level { @take_turn(worker, level) }
   }
 }
 
 type Turn {
   worker: Count,
-  held: List<Count> = [],
-  is_held: List<Bool>,
+  holding: Holding,
   // For each block, 2 for every run that it would let the worker take whole, and 1 for every other,
   // up to the worker's room. Counting pairs instead would have everybody cut into the large runs,
   // and leave all of the scraps to the last.
   worth: List<Int>,
   candidates: List<Count> = [],  // The blocks whose worth has risen from 0.
 }
-  claim @worker < @is_held.size == @worth.size and every worth in @worth { worth >= 0 }
-  claim every block in @held { block < @is_held.size }
-  claim every block in @candidates { block < @is_held.size }
+  claim @worker < @holding.block_count() == @worth.size and every worth in @worth { worth >= 0 }
+  claim every block in @candidates { block < @worth.size }
 
 // The worker fetches blocks, and takes what they allow, until its room is at most `level`.
 fn Chooser.take_turn(edit self, worker: Count, level: Int) {
-  require worker < @holdings.size, 0 <= level < @pool.rooms[worker]
+  require worker < @pool.rooms.size, 0 <= level < @pool.rooms[worker]
 
   claim never panics
   claim terminates
   claim @pool.follows(old @pool) and @pool.rooms[worker] <= level
 
-  var turn = Turn {
-    worker,
-    is_held: List.filled(@links.spare_block + 1, false),
-    worth: List.filled(@links.spare_block + 1, 0),
-  }
-
-  // This keeps the spare block from becoming a candidate.
-  turn.worth[@links.spare_block] = 1
+  block_count = @links.block_count
+  var turn = Turn { worker, holding: Holding.new(block_count), worth: List.filled(block_count, 0) }
 
   // The worker still has room, so it has already taken every offer between these blocks.
-  for block in replace(edit @holdings[worker], []) {
-    turn.is_held[block] = true
-    turn.held.push(block)
-    @links.tidy(block)
+  for block in replace(edit @held_blocks[worker], []) {
+    turn.holding.add(block)
     @count_offers(edit turn, block, @pool.rooms[worker])
   }
 
   while @pool.rooms[worker] > level {
-    decreases turn.blocks_lacking() + @pool.rooms[worker]
+    decreases turn.holding.blocks_lacking() + @pool.rooms[worker]
 
     if turn.best_block() is some(block) {
       @fetch(edit turn, block)
     } else {
       // No one block would help, so it has to fetch two.
-      offer = @pool.first_offer()
+      offer = @pool.earliest_offer_left()
       @give(offer, worker)
       [low, high] = @links.blocks_read(offer)
       @fetch(edit turn, low)
@@ -197,65 +178,66 @@ fn Chooser.take_turn(edit self, worker: Count, level: Int) {
     }
   }
 
-  @holdings[worker] = turn.held
+  @held_blocks[worker] = turn.holding.blocks
 }
 
 // Takes the offers between a block and those that are held already, and counts the others.
 fn Chooser.fetch(edit self, edit turn: Turn, block: Count) {
-  require block < turn.is_held.size, turn.is_held.size == @links.spare_block + 1
-  require turn.worker < @holdings.size
+  require block < turn.worth.size == @links.block_count
+  require turn.worker < @pool.rooms.size
 
   claim never panics
   claim @pool.follows(old @pool)
-  claim turn.worker == old turn.worker and turn.is_held.size == old turn.is_held.size
-  claim turn.blocks_lacking()
-    == (old turn).blocks_lacking()
-      - Int((old @pool.rooms)[turn.worker] > 0 and not (old turn.is_held)[block])
+  claim turn.worker == old turn.worker and turn.worth.size == old turn.worth.size
+  claim turn.holding.blocks_lacking()
+    == (old turn.holding).blocks_lacking()
+      - Int((old @pool.rooms)[turn.worker] > 0 and not (old turn.holding).has(block))
 
   room = @pool.rooms[turn.worker]
-  if room == 0 or turn.is_held[block] { return }
-  turn.is_held[block] = true
-  turn.held.push(block)
-  @take_offers(turn.worker, block, turn.is_held)
+  if room == 0 or turn.holding.has(block) { return }
+  turn.holding.add(block)
+  @take_offers(turn.worker, block, turn.holding)
   if @pool.rooms[turn.worker] > 0 { @count_offers(edit turn, block, room) }
 }
 
-// Adds each of a block's offers to the worth of the other block that it reads.
-fn Chooser.count_offers(self, edit turn: Turn, block: Count, room: Int) {
-  require block < turn.is_held.size, turn.is_held.size == @links.spare_block + 1, room > 0
+// Adds each of a held block's offers to the worth of the block that its link leads to.
+fn Chooser.count_offers(edit self, edit turn: Turn, block: Count, room: Int) {
+  require block < turn.worth.size == @links.block_count, room > 0
 
   claim never panics
-  claim turn.worker == old turn.worker and turn.is_held == old turn.is_held
+  claim identical(@pool, old @pool)
+  claim turn.worker == old turn.worker and turn.holding == old turn.holding
 
-  links = @links.by_block[block]
   all_fit = @largest_offer <= room
+  @links.scan(block, links => {
+    // Each block is written after the candidates, and kept if it's new. That's faster than a
+    // branch.
+    var count = turn.candidates.size
+    turn.candidates.grow_by(links.size, 0)
+    for link in links {
+      invariant every each in turn.worth { each >= 0 }
 
-  // Each block is written after the candidates, and kept if it's new. That's faster than a branch.
-  var count = turn.candidates.size
-  turn.candidates.grow_by(links.size, 0)
-  for link in links {
-    edit worth = turn.worth[link.other]
-    turn.candidates[count] = link.other
-    count += Int(worth == 0)
-    fits = all_fit or @pool.offers[link.offer].size() <= room
-    worth += min(1 + Int(fits), room - worth)
-  }
+      edit worth = turn.worth[link.other]
+      turn.candidates[count] = link.other
+      count += Int(worth == 0)
+      fits = all_fit or @pool.offers[link.offer].size() <= room
+      worth += min(1 + Int(fits), room - worth)
+    }
 
-  turn.candidates.truncate(count)
+    turn.candidates.truncate(count)
+  })
 }
 
 fn Turn.best_block(self) -> Count? {
   claim never panics
-  claim if result is some(block) { block < @is_held.size and not @is_held[block] }
+  claim if result is some(block) { block < @worth.size and not @holding.has(block) }
 
   var best: Count? = none, best_worth = 0
   for block in @candidates {
-    if @worth[block] > best_worth and not @is_held[block] {
+    if @worth[block] > best_worth and not @holding.has(block) {
       (best, best_worth) = (block, @worth[block])
     }
   }
 
   best
 }
-
-spec fn Turn.blocks_lacking(self) -> Int { @is_held.count(is_held => not is_held) }
