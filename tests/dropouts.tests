@@ -1,5 +1,6 @@
 import allpairs { Dropout, Plan }
 
+import ./roster { Draw, Roster }
 import ./rules { expect_same, expect_sound, holds }
 
 // Drops a worker, and checks everything that the spec says of the change.
@@ -51,14 +52,12 @@ test "any worker can drop out at any point of its walk" {
 
 type ItemCount = Int where 0 <= it <= 40
 type WorkerCount = Int where 1 <= it <= 20
-type Percent = Int where 0 <= it <= 100
-data Loss { pick: u8, progress: Percent }
 
-test "dropouts in any order" (items: ItemCount, workers: WorkerCount, losses: List<Loss>) {
-  var plan = Plan.new(items, workers), survivors = List.filled_by(workers, worker => worker)
+test "dropouts in any order" (items: ItemCount, workers: WorkerCount, losses: List<Draw>) {
+  var plan = Plan.new(items, workers), roster = Roster.new(workers)
   for loss in losses.first_items(workers - 1) {
-    lost = survivors.remove(Int(loss.pick) % survivors.size)
-    expect_clean_dropout(edit plan, lost, plan.pair_count(lost) * loss.progress / 100)
+    lost = roster.lose(loss.pick)
+    expect_clean_dropout(edit plan, lost, loss.position(plan, lost))
   }
 
   var rebuilt = Plan.new(items, workers)
@@ -69,18 +68,17 @@ test "dropouts in any order" (items: ItemCount, workers: WorkerCount, losses: Li
 test "the same holds when they come back" (
   items: ItemCount,
   workers: WorkerCount,
-  losses: List<Loss>,
+  losses: List<Draw>,
 ) {
-  var plan = Plan.new(items, workers), survivor_count = Int(workers)
+  var plan = Plan.new(items, workers), roster = Roster.new(workers)
   for loss in losses {
     worker = Int(loss.pick) % workers
-    if plan.has_dropped_out(worker) {
-      _ = plan.bring_back(worker)
-      survivor_count += 1
-    } else {
-      progress = if survivor_count == 1 { 100 } else { loss.progress }
-      expect_clean_dropout(edit plan, worker, plan.pair_count(worker) * progress / 100)
-      survivor_count -= 1
+    if roster.gone.find(worker) is some(at) {
+      _ = plan.bring_back(roster.bring_back(at))
+    } else if roster.survivors.find(worker) is some(at) {
+      is_last = roster.survivors.size == 1
+      finished = if is_last { plan.pair_count(worker) } else { loss.position(plan, worker) }
+      expect_clean_dropout(edit plan, roster.lose(at), finished)
     }
   }
 }

@@ -4,12 +4,8 @@
 import allpairs { Pair, Plan, Report }
 import random
 
-import ./rules { holds }
-
-fn holds_both(plan: Plan, worker: Int, pair: Pair) -> Bool {
-  blocks = plan.blocks(worker)
-  holds(blocks, pair.first) and holds(blocks, pair.second)
-}
+import ./roster { Draw, Roster }
+import ./rules { holds_both }
 
 // `by_dropout` has the pairs whose latest move was in a dropout.
 fn expect_good_heirs(edit plan: Plan, edit by_dropout: Set<Pair>, lost: Int, finished: Int) {
@@ -40,7 +36,7 @@ fn expect_good_heirs(edit plan: Plan, edit by_dropout: Set<Pair>, lost: Int, fin
     for block in takeover.extra_blocks {
       expect gained.any(pair => {
         (block.has(pair.first) or block.has(pair.second))
-          and not below_share.any(worker => holds_both(before, worker, pair))
+          and not below_share.any(worker => holds_both(before.blocks(worker), pair))
       })
     }
   }
@@ -48,19 +44,17 @@ fn expect_good_heirs(edit plan: Plan, edit by_dropout: Set<Pair>, lost: Int, fin
 
 type ItemCount = Int where 0 <= it <= 60
 type WorkerCount = Int where 1 <= it <= 24
-type Percent = Int where 0 <= it <= 100
-data Loss { pick: u8, progress: Percent }
 
 test "heirs are below their share, and have the blocks if they can" (
   items: ItemCount,
   workers: WorkerCount,
-  losses: List<Loss>,
+  losses: List<Draw>,
 ) {
-  var plan = Plan.new(items, workers), survivors = List.filled_by(workers, worker => worker)
+  var plan = Plan.new(items, workers), roster = Roster.new(workers)
   var by_dropout = Set<Pair>()
   for loss in losses.first_items(workers - 1) {
-    lost = survivors.remove(Int(loss.pick) % survivors.size)
-    expect_good_heirs(edit plan, edit by_dropout, lost, plan.pair_count(lost) * loss.progress / 100)
+    lost = roster.lose(loss.pick)
+    expect_good_heirs(edit plan, edit by_dropout, lost, loss.position(plan, lost))
   }
 }
 
@@ -89,13 +83,13 @@ fn rebalance_at_random(
 test "after rebalances, only pairs that came by a dropout and stayed count as inherited" {
   workers = each(4, 7, 12, 20)
   var plan = Plan.new(3 * workers + 2, workers), by_dropout = Set<Pair>()
-  var survivors = List.filled_by(workers, worker => worker), rng = random.new(each(1..=6))
-  while survivors.size > 1 {
+  var roster = Roster.new(workers), rng = random.new(each(1..=6))
+  while roster.survivors.size > 1 {
     for _ in 0..rng.below(3) {
-      rebalance_at_random(edit plan, edit by_dropout, survivors, edit rng)
+      rebalance_at_random(edit plan, edit by_dropout, roster.survivors, edit rng)
     }
 
-    lost = survivors.remove(rng.below(survivors.size))
+    lost = roster.lose(rng.below(roster.survivors.size))
     expect_good_heirs(edit plan, edit by_dropout, lost, plan.pair_count(lost) / 4)
   }
 }
@@ -104,20 +98,16 @@ test "after rebalances, only pairs that came by a dropout and stayed count as in
 test "a worker that comes back is chosen like any other, by the finished pairs that it inherited" {
   workers = each(4, 7, 12, 20)
   var plan = Plan.new(each(workers - 1, 3 * workers + 2), workers), by_dropout = Set<Pair>()
-  var survivors = List.filled_by(workers, worker => worker), gone = List<Int>()
-  var rng = random.new(each(1..=6))
+  var roster = Roster.new(workers), rng = random.new(each(1..=6))
   for _ in 0..40 {
     if rng.below(6) == 0 {
-      rebalance_at_random(edit plan, edit by_dropout, survivors, edit rng)
+      rebalance_at_random(edit plan, edit by_dropout, roster.survivors, edit rng)
     }
 
-    lost = survivors.remove(rng.below(survivors.size))
+    lost = roster.lose(rng.below(roster.survivors.size))
     expect_good_heirs(edit plan, edit by_dropout, lost, rng.below(plan.pair_count(lost) + 1))
-    gone.push(lost)
-    while gone.size > rng.below(3) {
-      back = gone.remove(rng.below(gone.size))
-      _ = plan.bring_back(back)
-      survivors.push(back)
+    while roster.gone.size > rng.below(3) {
+      _ = plan.bring_back(roster.bring_back(rng.below(roster.gone.size)))
     }
   }
 }

@@ -3,7 +3,7 @@
 
 import allpairs { Block, Event, Pair, Plan, Report, Takeover }
 
-import ./rules { holds, repeated }
+import ./rules { holds_both, repeated }
 
 // What a machine saves, all in one write.
 data Progress {
@@ -39,7 +39,7 @@ fn Machine.work(edit self, count: Int) {
   for _ in 0..count {
     if walk.position == @progress.promise?.report.position { break }
     pair = walk.next() else break
-    expect holds(@loaded, pair.first) and holds(@loaded, pair.second)
+    expect holds_both(@loaded, pair)
     @progress.results.push(pair)
   }
 

@@ -1,10 +1,11 @@
 // Checks any mix of dropouts, rebalances and returns against the rules in NOTES.md, pair by pair,
 // using only the calls that a user has.
 
-import allpairs { Block, Change, Pair, Plan, Report }
+import allpairs { Block, Change, Plan, Report }
 import random
 
-import ./rules { expect_same, expect_sound, holds, repeated }
+import ./roster { Draw, Roster }
+import ./rules { expect_same, expect_sound, holds_both, repeated }
 
 // Rounds every share down, and then gives out the spare pairs by rank.
 fn expected_shares(plan: Plan, reports: [Report]) -> Map<Int, Int> {
@@ -80,10 +81,6 @@ fn expect_no_needless_fetch(before: Plan, after: Plan, changes: [Change]) {
   }
 }
 
-fn holds_both(blocks: [Block], pair: Pair) -> Bool {
-  holds(blocks, pair.first) and holds(blocks, pair.second)
-}
-
 fn expect_clean_comeback(edit plan: Plan, back: Int) {
   before = copy plan
   blocks = plan.bring_back(back)
@@ -99,35 +96,29 @@ fn expect_clean_comeback(edit plan: Plan, back: Int) {
 
 type ItemCount = Int where 0 <= it <= 30
 type WorkerCount = Int where 1 <= it <= 14
-type Percent = Int where 0 <= it <= 100
 type SmallSpeed = Int where 0 <= it <= 4
-data Draw { pick: u8, progress: Percent, speed: SmallSpeed }
-type Step = lose(Draw) | rebalance(Draw, List<Draw>) | bring_back(u8)
+data Reporter { draw: Draw, speed: SmallSpeed }
+type Step = lose(Draw) | rebalance(Reporter, List<Reporter>) | bring_back(u8)
 
 fn run_steps(items: Int, workers: Int, steps: [Step]) {
-  var plan = Plan.new(items, workers), survivors = List.filled_by(workers, worker => worker)
-  var gone = List<Int>()
+  var plan = Plan.new(items, workers), roster = Roster.new(workers)
   for step in steps {
     match step {
       :lose(draw) => {
-        if survivors.size == 1 { continue }
-        lost = survivors.remove(Int(draw.pick) % survivors.size)
-        _ = plan.drop_out(lost, plan.pair_count(lost) * draw.progress / 100)
+        if roster.survivors.size == 1 { continue }
+        lost = roster.lose(draw.pick)
+        _ = plan.drop_out(lost, draw.position(plan, lost))
         expect_sound(plan)
-        gone.push(lost)
       }
       :bring_back(pick) => {
-        if gone.is_empty() { continue }
-        back = gone.remove(Int(pick) % gone.size)
-        expect_clean_comeback(edit plan, back)
-        survivors.push(back)
+        if not roster.gone.is_empty() { expect_clean_comeback(edit plan, roster.bring_back(pick)) }
       }
       :rebalance(first, others) => {
-        var left = copy survivors, reports = List<Report>()
-        for draw in ([first] + others).first_items(left.size) {
-          worker = left.remove(Int(draw.pick) % left.size)
-          position = plan.pair_count(worker) * draw.progress / 100
-          reports.push(Report { worker, position, speed: draw.speed + Int(reports.is_empty()) })
+        var left = copy roster.survivors, reports = List<Report>()
+        for reporter in ([first] + others).first_items(left.size) {
+          worker = left.remove(Int(reporter.draw.pick) % left.size)
+          position = reporter.draw.position(plan, worker)
+          reports.push(Report { worker, position, speed: reporter.speed + Int(reports.is_empty()) })
         }
 
         expect_clean_rebalance(edit plan, reports)
@@ -155,15 +146,19 @@ test "a walk can be cut at any point, and then get its pairs back" {
   }
 }
 
+fn drawn_reporters(edit rng: random.Rng, most: Int, progress_below: Int) -> List<Reporter> {
+  List.filled_by(1 + rng.below(most), _ => {
+    draw = Draw { pick: u8(rng.below(256)), progress: rng.below(progress_below) }
+    Reporter { draw, speed: rng.below(5) }
+  })
+}
+
 test "a long mix keeps the rules, for each kind of cover" {
   workers = each(20, 31, 70)
   var rng = random.new(workers), steps = List<Step>()
   for at in 0..12 {
-    draws = List.filled_by(1 + rng.below(workers), _ => {
-      Draw { pick: u8(rng.below(256)), progress: rng.below(60), speed: rng.below(5) }
-    })
-
-    steps.push(if at % 3 == 2 { :lose(draws[0]) } else { :rebalance(draws[0], draws[1..]) })
+    drawn = drawn_reporters(edit rng, most: workers, progress_below: 60)
+    steps.push(if at % 3 == 2 { :lose(drawn[0].draw) } else { :rebalance(drawn[0], drawn[1..]) })
   }
 
   run_steps(each(15, 75), workers, steps)
@@ -173,14 +168,11 @@ test "a long mix in which workers keep coming back keeps the rules" {
   workers = each(2, 4, 7, 20)
   var rng = random.new(each(1..=3)), steps = List<Step>()
   for _ in 0..40 {
-    draws = List.filled_by(1 + rng.below(workers), _ => {
-      Draw { pick: u8(rng.below(256)), progress: rng.below(101), speed: rng.below(5) }
-    })
-
+    drawn = drawn_reporters(edit rng, most: workers, progress_below: 101)
     steps.push(match rng.below(5) {
-      0 | 1 => :lose(draws[0])
-      2 | 3 => :bring_back(draws[0].pick)
-      else => :rebalance(draws[0], draws[1..])
+      0 | 1 => :lose(drawn[0].draw)
+      2 | 3 => :bring_back(drawn[0].draw.pick)
+      else => :rebalance(drawn[0], drawn[1..])
     })
   }
 

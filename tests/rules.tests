@@ -1,9 +1,13 @@
 // Checks a plan against the spec's words, using only the calls that a user has.
 
-import allpairs { Block, Plan, Report }
+import allpairs { Block, Pair, Plan, Report }
 
 pub fn holds(blocks: [Block], item: Int) -> Bool {
   blocks.any(block => block.start <= item < block.end)
+}
+
+pub fn holds_both(blocks: [Block], pair: Pair) -> Bool {
+  holds(blocks, pair.first) and holds(blocks, pair.second)
 }
 
 pub fn expect_sound(plan: Plan) {
@@ -17,7 +21,7 @@ pub fn expect_sound(plan: Plan) {
       (a, b) = (Int(pair.first), Int(pair.second))
       expect 0 <= a < b < item_count and not seen.has((a, b))
       seen.add((a, b))
-      expect holds(blocks, a) and holds(blocks, b)
+      expect holds_both(blocks, pair)
       expect plan.owner(a, b) == worker and plan.owner(b, a) == worker
     }
 
