@@ -3,7 +3,7 @@
 
 import allpairs { Block, Event, Pair, Plan, Report, Takeover }
 
-import ./rules { holds_both, repeated }
+import ./rules { expect_same, holds_both, repeated }
 
 // What a machine saves, all in one write.
 data Progress {
@@ -33,7 +33,7 @@ fn Machine.is_working(self) -> Bool {
   not @plan.has_dropped_out(@worker) and @progress.returns == returns_of(@plan, @worker)
 }
 
-fn Machine.work(edit self, count: Int) {
+fn Machine.work(edit self, count: Int, edit compared: List<Pair>) {
   if not @is_working() { return }
   var walk = @plan.walk(@worker, from: @progress.position)
   for _ in 0..count {
@@ -41,6 +41,7 @@ fn Machine.work(edit self, count: Int) {
     pair = walk.next() else break
     expect holds_both(@loaded, pair)
     @progress.results.push(pair)
+    compared.push(pair)
   }
 
   @progress.position = walk.position
@@ -101,7 +102,8 @@ pub type Job {
   machines: List<Machine>,
   named: Map<Int, Int> = Map(),  // For each return in the history, the machine that takes it up.
   answers: Map<Message, Answer> = Map(),
-  results: List<List<Pair>>,  // What's been kept of each worker's.
+  results: List<List<Pair>>,               // What's been kept of each worker's.
+  pub readonly compared: List<Pair> = [],  // Every comparison, even if its result was lost.
 }
 
 pub fn Job.new(item_count: Int, worker_count: Int) -> Job {
@@ -122,7 +124,9 @@ pub fn Job.add_machine(edit self, worker: Int) -> Int {
 pub fn Job.workers(self) -> List<Int> { @machines.map(machine => machine.worker) }
 
 // Compares up to `count` pairs.
-pub fn Job.work(edit self, machine: Int, count: Int = 1_000_000) { @machines[machine].work(count) }
+pub fn Job.work(edit self, machine: Int, count: Int = 1_000_000) {
+  @machines[machine].work(count, edit @compared)
+}
 
 pub fn Job.save(edit self, machine: Int) { @machines[machine].save() }
 
@@ -207,7 +211,8 @@ pub fn Job.tell_unused(edit self, machine: Int, message: Message) {
   if @promise(machine) == message { @machines[machine].progress.promise = none }
 }
 
-// Lets every machine finish, and checks that there's one result for each pair.
+// Lets every machine finish, and checks that there's one result for each pair. Those that are
+// working have to end up with the deciding machine's plan, and with just their blocks in it.
 pub fn Job.expect_clean_finish(edit self) {
   for machine in 0..@machines.size {
     @catch_up(machine)
@@ -216,6 +221,12 @@ pub fn Job.expect_clean_finish(edit self) {
     if @promise(machine) is some(message) and @turn_down(message) { @tell_unused(machine, message) }
     @work(machine)
     @save(machine)
+  }
+
+  for machine in @machines {
+    if not machine.is_working() { continue }
+    expect machine.loaded.sorted_by(block => block.index) == @plan.blocks(machine.worker)
+    expect_same(machine.plan, @plan)
   }
 
   for worker in 0..@plan.worker_count() {
