@@ -3,8 +3,7 @@
 import ./blocks { Count }
 import ./heirs { LostRun }
 import ./ledger {
-  Gain, Ledger, loads_are_within_the_walks, work_reads_held_blocks, stored_runs_are_in_the_walk,
-  walks_fit_in_an_int,
+  Gain, Ledger, loads_are_within_the_walks, work_reads_held_blocks, walks_fit_in_an_int,
 }
 import ./run { Run, pairs_in, sizes_add_up, split, total_size }
 

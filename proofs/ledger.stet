@@ -421,12 +421,6 @@ proof fn first_walks_are_longer(ledger: Ledger, count: Count) {
   if count > 0 { first_walks_are_longer(ledger, count - 1) }
 }
 
-pub proof fn stored_runs_are_in_the_walk(ledger: Ledger) {
-  claim every worker, share in ledger.shares {
-    pairs_in(share.runs).size <= ledger.pairs(worker).size
-  }
-}
-
 pub proof fn loads_are_within_the_walks(ledger: Ledger, lost: Count, loads: [Int?]) {
   require lost < ledger.shares.size, loads.size <= ledger.shares.size
   require every worker, load in loads {

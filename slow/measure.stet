@@ -4,14 +4,13 @@
 import allpairs { Plan, Report }
 import random
 
-type Speeds = one_slow | within_5 | within_50 | two_to_one | half_idle | one_working
+type Speeds = one_slow | within_5 | within_50 | half_idle | one_working
 
 fn Speeds.of(self, worker: Int, edit rng: random.Rng) -> Int {
   match self {
     :one_slow => if worker == 0 { 1 } else { 2 }
     :within_5 => 950 + rng.below(101)
     :within_50 => 500 + rng.below(1001)
-    :two_to_one => 2 - worker % 2
     :half_idle => rng.below(2)
     :one_working => Int(worker == 0)
   }

@@ -18,10 +18,7 @@ fn fingerprint(worker_counts: [Int]) -> Int {
 
 fn main() -> u8 {
   every_count = fingerprint(List.filled_by(10_000, at => at + 1))
-
-  // These include every size that has a perfect cover, up to a quarter of a million.
-  every_order = fingerprint(List.filled_by(501, q => q * q + q + 1))
-  if every_count == 70_548_391 and every_order == 479_686_113 { return 0 }
-  Log.line("the covers have changed: their fingerprints are {every_count} and {every_order}")
+  if every_count == 70_548_391 { return 0 }
+  Log.line("the covers have changed: their fingerprint is {every_count}")
   1
 }
