@@ -277,7 +277,7 @@ What's said of a plan holds for every plan that `Plan.new` returns, and after an
 - A call is refused only for a number that's out of range, an item paired with itself, a dropout or a report of a worker that's out, a return of one that isn't, a last survivor that hasn't finished, a worker that reports twice, or reports with no speed above 0. Those are always refused, with a `Problem` that names a true reason and any number at fault.
 - Apart from `Plan.new`, every call in the table comes to an end with no panic or overflow, and so does a walk's `next`. So `drop_out` always finds heirs.
 
-The proofs take Stet's standard library as given, and say nothing about time or running out of memory. Your own release proves again the ones that your calls rely on, which takes about half a minute the first time. test/promises.stet shows how to build on them.
+The proofs take Stet's standard library as given, and say nothing about time or running out of memory. Your own release proves again the ones that your calls rely on, which takes about half a minute the first time. slow/promises.stet shows how to build on them.
 
 **Checked by `Plan.new` on every call,** with a panic if a bug broke it: that the offsets cover every distance.
 

@@ -51,6 +51,6 @@ END
 done
 
 echo "== A caller that relies on the claims"
-sed 's|^import allpairs|import you/allpairs|' "$package/test/promises.stet" > src/main.stet
+sed 's|^import allpairs|import you/allpairs|' "$package/slow/promises.stet" > src/main.stet
 echo 'fn main() {}' >> src/main.stet
 stet prove --thorough

@@ -1,9 +1,10 @@
 #!/bin/sh
-# Runs tests/perfect_covers.stet optimized. As a script of its own, it takes three times as long.
+# Runs test/support/perfect_covers.stet optimized. As a script of its own, it takes three times as
+# long.
 set -eu
 
 scratch=$(mktemp -d)
 trap 'rm -rf "$scratch"' EXIT
 
-stet build tests/perfect_covers.stet -o "$scratch/perfect_covers"
+stet build test/support/perfect_covers.stet -o "$scratch/perfect_covers"
 "$scratch/perfect_covers"
