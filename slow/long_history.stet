@@ -1,7 +1,9 @@
 // Measures many rebalances at the end of a job, for README.md. Build it with `stet build`, and run
 // it under `/usr/bin/time -v` for its memory.
 
-import allpairs { Pair, Plan, Report }
+import allpairs { Pair, Plan }
+
+import ../test/support/workloads { positions_near_the_end, straggler_round }
 
 // The mean time that `owner` takes for the last pairs of the walks.
 fn owner_nanoseconds(plan: Plan) -> Int {
@@ -26,20 +28,13 @@ fn main() -> u8 {
   workers = workers_arg.to_int() else return usage()
   rounds = rounds_arg.to_int() else return usage()
 
-  // Everybody has finished but worker 0.
-  var plan = Plan.new(4_294_967_295, workers), positions = List<Int>(), slowest = 0s
-  for worker in 0..workers { positions.push(plan.pair_count(worker)) }
-  positions[0] -= 10_000_000_000_000
-
+  var plan = Plan.new(4_294_967_295, workers), slowest = 0s
+  var positions = positions_near_the_end(plan, left: 10_000_000_000_000)
   for round in 1..=rounds {
-    reports = List.filled_by(workers, worker => {
-      Report { worker, position: positions[worker], speed: 90 + worker * round * 7919 % 1009 % 21 }
-    })
-
+    reports = straggler_round(edit positions, round)
     start = Clock.monotonic()
     _ = plan.rebalance(reports)
     slowest = max(slowest, Clock.monotonic() - start)
-    for report in reports { positions[report.worker] += report.speed }
     if round is 100 | 1000 or round == rounds {
       Console.print("{round} rebalances: slowest {slowest}, owner {owner_nanoseconds(plan)} ns")
     }

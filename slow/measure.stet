@@ -1,20 +1,10 @@
 // Measures rebalances for README.md, with the largest item count. Build it with `stet build`, and
 // run it under `/usr/bin/time -v` for its memory.
 
-import allpairs { Plan, Report }
+import allpairs { Plan }
 import random
 
-type Speeds = one_slow | within_5 | within_50 | half_idle | one_working
-
-fn Speeds.of(self, worker: Int, edit rng: random.Rng) -> Int {
-  match self {
-    :one_slow => if worker == 0 { 1 } else { 2 }
-    :within_5 => 950 + rng.below(101)
-    :within_50 => 500 + rng.below(1001)
-    :half_idle => rng.below(2)
-    :one_working => Int(worker == 0)
-  }
-}
+import ../test/support/workloads { Speeds }
 
 fn main() -> u8 {
   [workers_arg, reporters_arg, speeds_arg, rounds_arg] = Env.args() else return usage()
@@ -25,11 +15,7 @@ fn main() -> u8 {
 
   var plan = Plan.new(4_294_967_295, workers), rng = random.new(1)
   for round in 1..=rounds {
-    var reports = List<Report>()
-    for worker in 0..reporters {
-      reports.push(Report { worker, position: 0, speed: speeds.of(worker, edit rng) })
-    }
-
+    reports = speeds.reports(List.filled(reporters, 0), chosen: 0, edit rng)
     start = Clock.monotonic()
     changes = plan.rebalance(reports)
     time = Clock.monotonic() - start

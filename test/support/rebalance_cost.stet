@@ -4,6 +4,8 @@
 import allpairs { Change, Pair, Plan, Report }
 import random
 
+import ./workloads { Speeds, positions_near_the_end, straggler_round }
+
 // The worker with each remainder has that speed. They're applied to one plan in this order, so that
 // most of them start from a plan that's far from where it has to go.
 const speed_patterns: List<List<Int>> = [
@@ -80,14 +82,6 @@ fn find_owners_in_time(plan: Plan) {
   panic("finding an owner took too long")
 }
 
-// Everybody has finished but worker 0, which has some pairs left.
-fn positions_near_the_end(plan: Plan, left: Int) -> List<Int> {
-  var positions = List<Int>()
-  for worker in 0..1000 { positions.push(plan.pair_count(worker)) }
-  positions[0] -= left
-  positions
-}
-
 // How many blocks are fetched, and how many are released.
 fn blocks_moved(changes: [Change]) -> (Int, Int) {
   fetched = changes.sum(change => change.blocks_to_fetch.size)
@@ -103,12 +97,7 @@ fn share_a_straggler(item_count: Int, left: Int) -> (Plan, List<Change>) {
   var plan = Plan.new(item_count, 1000), positions = positions_near_the_end(plan, left)
   var changes = List<Change>()
   for round in 1..=100 {
-    reports = List.filled_by(1000, worker => {
-      Report { worker, position: positions[worker], speed: 90 + worker * round * 7919 % 1009 % 21 }
-    })
-
-    changes.append(rebalance_in_time(edit plan, reports))
-    for report in reports { positions[report.worker] += report.speed }
+    changes.append(rebalance_in_time(edit plan, straggler_round(edit positions, round)))
   }
 
   find_owners_in_time(plan)
@@ -128,28 +117,19 @@ fn check_stragglers() {
   }
 }
 
-type Speeds = within_10 | within_1000_times | powers_of_two | half_idle | one_working
-
-// The chosen worker never has speed 0.
-fn Speeds.of(self, is_chosen: Bool, edit rng: random.Rng) -> Int {
-  match self {
-    :within_10 => 90 + rng.below(21)
-    :within_1000_times => 1 + rng.below(1000)
-    :powers_of_two => 1 << rng.below(32)
-    :half_idle => if is_chosen { 1 } else { rng.below(2) * (1000 + rng.below(1000)) }
-    :one_working => Int(is_chosen)
-  }
-}
+// With each of these, the chosen worker has a speed above 0.
+const drawn_speeds: List<Speeds> = [
+  :within_10,
+  :within_1000_times,
+  :powers_of_two,
+  :half_idle_and_uneven,
+  :one_working,
+]
 
 fn drawn_reports(positions: [Int], edit rng: random.Rng) -> List<Report> {
-  speeds = Speeds.all[rng.below(Speeds.all.size)]
+  speeds = drawn_speeds[rng.below(drawn_speeds.size)]
   chosen = rng.below(1000)
-  var reports = List<Report>()
-  for worker, position in positions {
-    reports.push(Report { worker, position, speed: speeds.of(worker == chosen, edit rng) })
-  }
-
-  reports
+  speeds.reports(positions, chosen, edit rng)
 }
 
 // Any kind of speeds may follow any other, while the workers creep through the last pairs of a job.
