@@ -1,33 +1,78 @@
 # allpairs
-Shares the comparison of every item with every other among workers, so that each worker needs only a fraction of the data. Given many more items than workers, each of 100 workers holds 12% of the items, and each of 1,000 holds under 4%. The package only deals in numbers: you store the items, compare them and run the workers.
+This package shares the comparison of every item with every other among workers, so that each worker needs only a fraction of the data. You give it an item count and a worker count. It cuts the items into *blocks*, and makes a *plan* that says which blocks each worker holds, and which pairs it compares. A worker's pairs come in a fixed order, which is its *walk*, so one number says how far it has got. The plan can also move pairs when a worker is lost or slow, and take a lost worker back.
 
-Add it with `stet add DIR you/allpairs`, where DIR is this folder. Then:
+Given many more items than workers, each of 100 workers starts with 12% of the items, and each of 1,000 starts with under 4%. That only holds at the start of a job. A worker that gains pairs may have to fetch more blocks, and those can pile up, with no limit.
+
+The package only deals in numbers. You still have to store and load the items, compare them, and keep the results. You also run the workers, notice when one is lost or slow, save their progress, and carry the messages between them.
+
+## A whole job
+Add the package with `stet add DIR you/allpairs`, where DIR is this folder. This program finds the names that occur twice in a list. It runs seven workers one after another, and loses one of them partway through.
 
 ```stet
-import you/allpairs { Plan }
+import you/allpairs { Block, Plan }
 
-fn main() {
-  var plan = Plan.new(70, 7)  // 70 items and 7 workers, both numbered from 0.
+// This stands for a file or a table that's too large for one worker.
+const names: List<Text> = [
+  "Ada", "Bo", "Cy", "Di", "Eli", "Flo", "Gus", "Bo", "Hal", "Ivy", "Eli", "Jo", "Kit", "Ada",
+]
 
-  // Worker 5 loads three of the seven blocks.
-  for block in plan.blocks(5) { Console.print("load {block.start}..{block.end}") }
+type Worker { id: Int, loaded: Map<Int, Text> = Map(), position: Int = 0 }
 
-  // It goes through its pairs. Save `walk.position` as "Running a job" says below, and pass it as
-  // `from` to carry on after a restart.
-  var walk = plan.walk(5, from: 0)
-  while walk.next() is some(pair) { Console.print("compare {pair.first} with {pair.second}") }
-  Console.print("{walk.position} of {plan.pair_count(5)} done")
+fn Worker.load(edit self, blocks: [Block]) {
+  for block in blocks {
+    for item in block.start..block.end { @loaded[item] = names[item] }
+  }
+}
 
-  // Worker 2 is lost. Its pairs are added to the ends of other workers' walks.
-  for takeover in plan.drop_out(2) {
-    Console.print("worker {takeover.worker} gains {takeover.pair_count} pairs")
-    for block in takeover.extra_blocks { Console.print("  and loads {block.start}..{block.end}") }
+// Compares pairs from where it left off, until it reaches `end`.
+fn Worker.work(edit self, plan: Plan, end: Int) {
+  var walk = plan.walk(@id, from: @position)
+  while walk.position < end and walk.next() is some(pair) {
+    if @loaded[pair.first] == @loaded[pair.second] {
+      Console.print("worker {@id} finds {@loaded[pair.first]} at {pair.first} and {pair.second}")
+    }
   }
 
-  Console.print("worker {plan.owner(20, 21)} now compares 20 with 21")
+  @position = walk.position
+}
+
+fn main() {
+  // Items and workers are both numbered from 0.
+  var plan = Plan.new(names.size, 7), workers = List.filled_by(7, id => Worker { id })
+
+  // Each loads three of the seven blocks. Worker 2 stops after four pairs, and the others finish.
+  for edit worker in workers {
+    worker.load(plan.blocks(worker.id))
+    worker.work(plan, end: if worker.id == 2 { 4 } else { plan.pair_count(worker.id) })
+  }
+
+  // Worker 2 is lost. Its other pairs are added to the ends of its heirs' walks.
+  for takeover in plan.drop_out(2, finished: workers[2].position) {
+    edit heir = workers[takeover.worker]
+    Console.print("worker {heir.id} takes over {takeover.pair_count.with_noun("pair", "pairs")}")
+    heir.load(takeover.extra_blocks)
+    heir.work(plan, end: plan.pair_count(heir.id))
+  }
+
+  Console.print("{workers.sum(worker => worker.position)} pairs were compared")
+  Console.print("the pair of 4 and 10 belongs to worker {plan.owner(4, 10)}")
 }
 ```
-demo/main.stet is a whole job, which loses a worker partway through.
+It prints:
+```text
+worker 0 finds Bo at 1 and 7
+worker 6 finds Ada at 0 and 13
+worker 1 takes over 4 pairs
+worker 1 finds Eli at 4 and 10
+worker 3 takes over 4 pairs
+worker 6 takes over 1 pair
+91 pairs were compared
+the pair of 4 and 10 belongs to worker 1
+```
+demo/main.stet is a similar job that you can run from this folder. If your workers run on machines of their own, follow the steps in "Running a job" too.
+
+## The calls
+A worker that hasn't dropped out, or has come back since, is a *survivor*. One that gains pairs from a dropout is an *heir*.
 
 | Call | What it gives |
 |-|-|
@@ -84,7 +129,9 @@ If the call is refused, or a report won't be used, the deciding machine tells th
 To retire a machine, drop its worker out. One that only reported speed 0 can still be an heir, and if it has been turned off, those pairs wait.
 
 ```stet
-import you/allpairs { Plan, Report }
+import you/allpairs { Pair, Plan, Report }
+
+fn compare(_pair: Pair) {}  // Your comparison goes here.
 
 // A machine saves this with its results.
 data Saved { returns: Int = 0, entries: Int = 0, position: Int, reports: Int = 0, promise: Report? }
@@ -100,9 +147,8 @@ fn main() {
   // It keeps working while it waits, and this is just as right after a restart. Test the position
   // before calling `next`, which passes a pair.
   var walk = plan.walk(1, from: saved.position)
-  while walk.position != saved.promise?.position and walk.next() is some(pair) {
-    Console.print("compare {pair.first} with {pair.second}")
-  }
+  while walk.position != saved.promise?.position and walk.next() is some(pair) { compare(pair) }
+  Console.print("worker 1 waits at {walk.position}")
 
   // The reports arrive. Worker 0 has finished, and is just as fast.
   reports = [Report { worker: 0, position: 345, speed: 1 }, mine]
@@ -115,9 +161,14 @@ fn main() {
   // That entry used its report, so the promise ends. The old walk would still go on to 345.
   saved = Saved { ..saved, entries: plan.history.size, position: walk.position, promise: none }
   walk = plan.walk(1, from: saved.position)
-  while walk.next() is some(pair) { Console.print("compare {pair.first} with {pair.second}") }
+  while walk.next() is some(pair) { compare(pair) }
   Console.print("worker 1 stops after {walk.position} pairs")
 }
+```
+It prints:
+```text
+worker 1 waits at 45
+worker 1 stops after 195 pairs
 ```
 
 A block is only released if no pair of the worker's whole walk reads it, and that includes the pairs that it has finished.
@@ -132,7 +183,9 @@ When a lost machine returns or is replaced, `bring_back` makes its number a surv
 3. It makes a new walk from that `finished`. To get work, it reports in a rebalance as above.
 
 ```stet
-import you/allpairs { Plan, Report }
+import you/allpairs { Pair, Plan, Report }
+
+fn compare(_pair: Pair) {}  // Your comparison goes here.
 
 // This is the part of what a machine saves that the deciding machine reads.
 data Saved { returns: Int, position: Int }
@@ -172,9 +225,19 @@ fn main() {
   }
 
   var walk = plan.walk(2, from: saved.position)
-  while walk.next() is some(pair) { Console.print("compare {pair.first} with {pair.second}") }
+  while walk.next() is some(pair) { compare(pair) }
   Console.print("worker 2 stops after {walk.position} pairs")
 }
+```
+It prints:
+```text
+worker 2 stands at 120
+load 20..30
+load 30..40
+load 50..60
+load 10..20
+load 40..50
+worker 2 stops after 270 pairs
 ```
 
 ## How it works
@@ -288,5 +351,5 @@ The proofs take Stet's standard library as given, and say nothing about time or 
 - That a rebalance fetches few blocks.
 - That a rebalance of 1,000 workers takes under a second, and `owner` a few microseconds at most. test/rebalance_cost.sh tries large moves, and 100 rebalances at the end of a job with all kinds of speeds. It stretches its limits by the yardstick.
 - That the steps above leave one result for each pair. They're run in random orders, with workers that restart at any moment, messages that arrive late or twice, and lost or replaced machines that go on working, saving and reporting. The deciding machine never restarts in those tests.
-- That a program which imports the package can be released. test/importer.sh proves and runs the three examples in a project of its own. slow/importer.sh releases them, and tries the proofs for each method alone. `stet test --scripts` doesn't run that one, so run it after a change.
+- That a program which imports the package can be released. test/importer.sh proves and runs the examples above in a project of its own, and checks what they print. slow/importer.sh releases them, and tries the proofs for each method alone. `stet test --scripts` doesn't run that one, so run it after a change.
 - That the same calls give the same plan, whatever the order of the reports, and from one version to the next. The tests compare with recorded results: the covers of the counts above, the heirs of some dropouts for each count from 4 to 200, a few mixes with rebalances and returns, and many rebalances at the end of a job. The compiler checks that `Plan.new`, `drop_out`, `rebalance` and `bring_back` read no clock, random source or other port.
