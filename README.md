@@ -84,49 +84,75 @@ A worker that hasn't dropped out, or has come back since, is a *survivor*. One t
 | `drop_out(worker, finished)` | Reassigns its pairs, apart from the first `finished`, which is 0 by default. Returns each heir's added pair count and extra blocks. |
 | `rebalance(reports)` | Shares the reporting workers' unfinished pairs among them, in proportion to their speeds. Returns the pairs that each gained or lost, and the blocks to fetch or release. |
 | `bring_back(worker)` | Makes a worker that has dropped out a survivor again, with just its finished pairs. Returns the blocks that it now has to hold. |
-| `history` | The accepted dropouts, rebalances and returns, in order. Each is a `:dropout(dropout)`, a `:rebalance(reports)` or a `:comeback(worker)`. |
+| `history` | The accepted dropouts, rebalances and returns, in order, even if they moved nothing. Each is a `:dropout(dropout)`, a `:rebalance(reports)` or a `:comeback(worker)`. |
 | `dropouts` | Every accepted dropout, in order. A worker that came back stays in it, and can be in it more than once. |
 | `has_dropped_out(worker)` | Whether it's out at the moment. |
 | `block_of(item)`, `offsets()` | An item's block, and the pattern that the workers rotate. |
 
 A call that's refused fails with a `Problem`, and changes nothing.
 
-**A plan doesn't need to be sent or saved.** Each machine makes its own from the two counts, and repeats the calls in `history` in the same order, so have one machine decide that order. They all need the same version of this package. A Walk that was made before a dropout doesn't grow, so an heir makes a new one from its position.
+A job ends when its slowest worker does, so `rebalance` moves pairs from the ends of slow workers' walks to the ends of fast ones'. Each `Report` has a survivor, a position in its walk, and a relative speed from 0 to 2^32 - 1. The pairs from those positions on are shared out by speed, to within one pair. Speed 0 leaves a worker nothing more to do, but it can get work later, from a rebalance or a dropout. Workers that don't report aren't changed, and needn't stop. A block is only released if no pair of the worker's whole walk reads it, and that includes the pairs that it has finished.
+
+When a lost machine returns or is replaced, `bring_back` makes its number a survivor again, even if all of the workers are out. No pair moves, so its walk is just the pairs that it had finished. It holds its pattern's blocks, and any others that those pairs read. From then on it can report, be an heir, or drop out and come back again.
 
 ## Running a job
-A position is just a number, so the plan can't tell that one is stale. **It can't check these two rules, and if they're broken, pairs are skipped or compared twice with no warning:**
+**A plan doesn't need to be sent or saved.** Each machine makes its own from the two counts, and repeats the calls in `history` in the same order. So have one machine decide that order, and call it the *deciding machine*. They all need the same version of this package.
 
-- **A position counts, whether saved or reported, only if the worker made it after it learned of its latest return.** With no such position, the worker stands where its latest dropout left it.
-- **A promise outlasts a restart.** A report is a promise not to pass a position. The worker saves it before sending the report, and keeps it until it has repeated the rebalance that used the report, or is told that none will.
+The steps below allow for workers that restart at any moment, messages that arrive late or twice, and a machine that goes on working, saving and reporting after it was given up for lost.
 
-The steps here and in the next two sections keep to those. They allow for workers that restart at any moment, messages that arrive late or twice, and a machine that goes on working, saving and reporting after it was given up for lost.
+### Two rules that the plan can't check
+A position is just a number, so the plan can't tell that one is stale. The steps keep to these two rules. **If they're broken, pairs are skipped or compared twice with no warning.**
 
-**Saving.** Each machine saves these in one write, to a place that no other machine writes:
+- **A position counts, whether saved or reported, only if the worker made it after it learned of its latest return.** A machine that was given up for lost may have got further than the plan says, and those pairs are now somebody else's. With no position that counts, the worker stands where its latest dropout left it.
+- **A promise outlasts a restart.** A report is a promise not to pass a position. That's needed because a Walk that was made earlier doesn't shrink, so a worker that carried on with one would compare pairs that are now somebody else's. The worker saves its promise before sending the report, and keeps it until it has repeated the rebalance that used the report, or is told that none will.
+
+### What a worker does
+**Starting.** Its machine makes the plan, loads its `blocks`, and makes a walk from position 0. It only works while its plan has its worker as a survivor, with as many returns as the `returns` that's described next.
+
+**Saving.** It saves these in one write, to a place that no other machine writes:
 - Its position, and its results up to there.
-- `returns`, which says how many times its worker had come back when the machine took it up. It's 0 at the start of the job, and is only set again as "Bringing a worker back" says. A replacement has none until then, and does no work.
+- `returns`, which says how many times its worker had come back when the machine took it up. It's 0 at the start of the job, and is only set again by "Coming back" below. A replacement has none until then, and does no work.
 - `entries`, which is how many entries of `history` it has repeated.
 - Its promise, if it has one, and how many reports it has made.
 
-**Restarting.** The machine goes back to what it last saved. It rebuilds its plan from the first `entries` of the history, loads its `blocks`, and makes a walk from its position. Those entries don't end its promise or start it afresh, since it has acted on them already. If it has a promise, it keeps to it, and sends that report again. It takes any later entries as new.
+**Following a dropout.** It repeats each new entry of the history on its own plan, in order. If it's an heir, it loads the extra blocks. A Walk that was made before the dropout doesn't grow, so it also makes a new one from its position. If the dropout is its own worker's, it stops.
 
-A machine stops when it repeats its own worker's dropout. It only works while its plan has that worker as a survivor, with as many returns as its own `returns`.
+**Reporting for a rebalance.**
+1. It picks a position at or a little ahead of where it is, and saves that report as its promise.
+2. Only then does it send the report, along with its `returns` and a number that's one more than its last report's.
+3. It works up to the position at most, and makes no other report while it has a promise.
+4. It repeats the history up to the next rebalance that has a report of its own. It fetches and releases its blocks, and makes a new walk from where it really is. Only then does its promise end.
 
-**Which positions count.** The deciding machine counts the `:comeback(worker)` entries in its own history. A survivor's position counts only if the `returns` that came with it equals that number. A survivor stands at its saved position if that counts, and otherwise at the `finished` of its latest dropout, or at 0 if it has had none. The job is done when each stands at its `pair_count`.
+It may be told instead that a report won't be used. That ends the promise for the report that's named, and for no other.
 
-**Dropping a worker out.** The deciding machine passes where the worker stands as `finished`, and never a reported position, which can be ahead of the results. It keeps the worker's results up to there. It throws away any that the lost machine has past that, or saves later.
+**Restarting.** It goes back to what it last saved. It rebuilds its plan from the first `entries` of the history, loads its `blocks`, and makes a walk from its position. Those entries don't end its promise or start it afresh, since it has acted on them already. If it has a promise, it keeps to it, and sends that report again. It takes any later entries as new.
 
-## Rebalancing while workers run
-A job ends when its slowest worker does, so `rebalance` moves pairs from the ends of slow workers' walks to the ends of fast ones'. Each `Report` has a surviving worker, a position in its walk, and a relative speed from 0 to 2^32 - 1. The pairs from those positions on are shared out by speed, to within one pair. Speed 0 leaves a worker nothing more to do, but it can get work later, from a rebalance or a dropout. Workers that don't report aren't changed, and needn't stop.
+**Coming back.** Only the machine that's named with a return takes the worker up.
+1. It repeats the history up to the return, and loads the blocks that `bring_back` gives.
+2. It throws away its old Walk, position and promise, and any results past the `finished` of the latest dropout.
+3. It sets `returns` to the number of the worker's returns so far, including this one.
+4. It makes a new walk from that `finished`. To get work, it reports for a rebalance.
 
-**A Walk that was made earlier doesn't shrink,** so a worker that carried on with one would compare pairs that are now somebody else's. That's why a reported position is a promise not to pass it:
+### What the deciding machine does
+It makes each change on its own plan, and sends everybody the new entry of `history`.
 
-1. The worker picks a position at or a little ahead of where it is, and saves that report as its promise. Only then does it send the report, along with its `returns` and a number that's one more than its last report's. It works up to the position at most, and makes no other report while it has a promise.
-2. The deciding machine gathers the reports. Just before it calls `rebalance`, it throws away those of workers that are out, and those whose positions don't count. It sends everybody the new entry of `history`.
-3. The worker repeats the history up to the next rebalance that has a report of its own. It fetches and releases its blocks, and makes a new walk from where it really is. Only then does its promise end.
+**Finding where a worker stands.** It counts the `:comeback(worker)` entries in its own history. A survivor's position counts only if the `returns` that came with it equals that number. A survivor stands at its saved position if that counts, and otherwise at the `finished` of its latest dropout, or at 0 if it has had none.
 
-If the call is refused, or a report won't be used, the deciding machine tells the worker so, and names the report by its `returns` and its number. That ends the promise for that report, and for no other. The deciding machine answers each report in just one of the two ways, and saves that before it tells anybody. If the report arrives again, it isn't used, and gets the same answer.
+**Dropping a worker out.** It passes where the worker stands as `finished`, and never a reported position, which can be ahead of the results. It keeps the worker's results up to there. It throws away any that the lost machine has past that, or saves later.
 
-To retire a machine, drop its worker out. One that only reported speed 0 can still be an heir, and if it has been turned off, those pairs wait.
+**Retiring a machine.** It drops the machine's worker out. A worker that only reported speed 0 can still be an heir, and if its machine has been turned off, those pairs wait.
+
+**Rebalancing.**
+1. It gathers the reports. Just before it calls `rebalance`, it throws away those of workers that are out, and those whose positions don't count.
+2. It answers each report in just one of two ways, and saves that before it tells anybody. If a report was used, the new entry of `history` is the answer. If the call is refused, or a report won't be used, it tells the worker so, and names the report by its `returns` and its number.
+3. If a report arrives again, it isn't used, and gets the same answer.
+
+**Bringing a worker back.** It calls `bring_back`, and sends the new entry with the name of the one machine that's to take the worker up. From then on, no position of that worker's that was made earlier counts, whenever it arrives.
+
+**Finishing.** The job is done when each survivor stands at its `pair_count`.
+
+### An example of a rebalance
+This follows worker 1 as it reports, waits, and learns that worker 0 has taken half of what it had left.
 
 ```stet
 import you/allpairs { Pair, Plan, Report }
@@ -171,16 +197,8 @@ worker 1 waits at 45
 worker 1 stops after 195 pairs
 ```
 
-A block is only released if no pair of the worker's whole walk reads it, and that includes the pairs that it has finished.
-
-## Bringing a worker back
-When a lost machine returns or is replaced, `bring_back` makes its number a survivor again. No pair moves, so its walk is just the pairs that it had finished. It holds its pattern's blocks, and any others that those pairs read. From then on it can report, be an heir, or drop out and come back again.
-
-**A machine that was given up for lost may have got further than the plan says,** and those pairs are now somebody else's. So:
-
-1. The deciding machine calls `bring_back`. It sends everybody the new entry, with the name of the one machine that's to take the worker up. From then on, no position that was made earlier counts, whenever it arrives.
-2. That machine repeats the history up to the return, and loads the blocks that `bring_back` gives. It throws away its old Walk, position and promise, and any results past the `finished` of the latest dropout. It sets `returns` to the number of the worker's returns so far, including this one.
-3. It makes a new walk from that `finished`. To get work, it reports in a rebalance as above.
+### An example of a return
+Here worker 2 is given up for lost after 120 pairs, but runs on to 200 before it's brought back.
 
 ```stet
 import you/allpairs { Pair, Plan, Report }
