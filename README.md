@@ -76,7 +76,7 @@ A worker that hasn't dropped out, or has come back since, is a *survivor*. One t
 
 | Call | What it gives |
 |-|-|
-| `Plan.new(item_count, worker_count)` | A plan, for 0 to 2^32 - 1 items and 1 to 1,000,000 workers. It takes about 90 bytes a worker. Any other counts are refused at once, and if both are bad, the item count is the one that's named. |
+| `Plan.new(item_count, worker_count)` | A plan, for 0 to 2^32 - 1 items and 1 to 1,000,000 workers. Any other counts are refused at once, and if both are bad, the item count is the one that's named. |
 | `blocks(worker)` | The blocks that it has to hold. Each is the items from `start` up to, but not including, `end`. |
 | `walk(worker, from)` | Its pairs, from a position that's 0 by default. Use it in a `for`, or call `next`. In each pair, `first < second`. |
 | `pair_count(worker)` | The length of its whole walk. |
@@ -269,11 +269,17 @@ There's a block for each worker, and the blocks are set in a circle. A *differen
 
 At the start, loads are within half a percent of each other with 1,000 items to a block, and about 15% with 10. With one or two, the busiest worker can have 1.8 times the mean. With fewer items than workers it's worse, so use fewer workers.
 
-A lost worker's pairs go to the survivors a pair of blocks at a time. Each goes to one that has inherited less than its share, and if possible to one that has the blocks already. So a survivor can be a pair of blocks above its share, which matters with few workers: after one of 4 is lost, the busiest has half as many pairs again as the least busy. Only pairs that a worker got by a dropout, and has had ever since, count as inherited. A worker that comes back has had its finished pairs all along.
+A lost worker's pairs go to the survivors a pair of blocks at a time. Each goes to one that has inherited less than its share, and if possible to one that has the blocks already. So a survivor can be a pair of blocks above its share, which matters with few workers: after one of 4 is lost, the busiest has half as many pairs again as the least busy. Only pairs that a worker got by a dropout, and has had ever since, count as inherited. A worker that comes back has had its finished pairs all along. Reported positions and speeds play no part in choosing heirs.
 
 In a rebalance, the workers that gain pairs first take those whose blocks they have. Then they take turns to fetch whichever block brings them the most work. That keeps the fetched blocks few, but not always the fewest possible.
 
-A walk takes about 2 ns a pair, and `owner` a microsecond or less. Time and memory depend on the workers and the history, and not on the item count:
+## Costs
+Time and memory depend on the workers and the history, and not on the item count. Every machine that has the plan pays them.
+
+The times come from two machines. **The yardstick is a walk, which takes 2 ns a pair on the *fast machine*, and about 4 ns on the *slow machine*.** To try yours, add up the 45 million pairs of `Plan.new(300_000, 1000).walk(1)` in a program from `stet build`. The figures for memory are the most that you should need, and a plan in which many pairs have moved can take up to a quarter less.
+
+### Plans, dropouts and returns
+This table, and the other times in this section, are from the fast machine. There `owner` takes a microsecond or less.
 
 | Workers | `Plan.new` | `pair_count` | The first `drop_out` |
 |-:|-:|-:|-:|
@@ -281,11 +287,14 @@ A walk takes about 2 ns a pair, and `owner` a microsecond or less. Time and memo
 | 100,000 | 2 ms | 1 ms | 0.2 s |
 | 1,000,000 | 30 ms | 20 ms | 20 s |
 
-Those are for rulers. A searched cover takes up to 15 ms, and a perfect one can take 20 times as long as a ruler. Each dropout adds about 110 bytes for every worker in the plan, or 150 if nearly all are lost, and makes the next one slower. Losing 100 of 1,000 workers takes 60 ms in all, but losing 1,000 of 10,000 takes 35 s and 1 GB, on each machine that has the plan. After one dropout, `bring_back` takes 0.02 ms with 1,000 workers, and 50 ms with 1,000,000.
+The table is for rulers. A searched cover takes up to 15 ms, and a perfect one can take 20 times as long as a ruler. A new plan takes about 90 bytes a worker.
 
-Rebalancing all of 1,000 workers takes under a second, for at least a plan's first 100 rebalances and at any positions, on a machine as fast as the one behind those figures. **The yardstick is a walk, which takes 2 ns a pair there.** To try yours, add up the 45 million pairs of `Plan.new(300_000, 1000).walk(1)` in a program from `stet build`. If that takes 4 ns a pair, because the machine is slower or busy, allow two seconds.
+Each dropout adds about 110 bytes for every worker in the plan, or 150 if nearly all are lost, and makes the next one slower. Losing 100 of 1,000 workers takes 60 ms in all, but losing 1,000 of 10,000 takes 35 s and 1 GB. After one dropout, `bring_back` takes 0.02 ms with 1,000 workers, and 50 ms with 1,000,000.
 
-The rest of these figures come from such a machine, where a walk takes about 4 ns a pair. The next table is for one `rebalance` of a new plan with 2^32 - 1 items, with every position at 0. The memory is the whole program's peak, and slow/measure.stet repeats any row.
+### One rebalance
+On the fast machine, rebalancing all of 1,000 workers takes under a second, and `owner` a few microseconds at most. That holds for any item count and positions, in at least a plan's first 100 rebalances. The limits stretch in proportion on a machine that's slower or busy, so if your walk takes 4 ns a pair, allow two seconds.
+
+This table is from the slow machine. It's for one `rebalance` of a new plan with 2^32 - 1 items, with every position at 0. The memory is the whole program's peak, and slow/measure.stet repeats any row.
 
 | Workers | Reporting | Speeds | Time | Memory | Blocks at the start | Fetched by a worker that gains: mean, most |
 |-:|-:|-|-:|-:|-:|-:|
@@ -304,9 +313,12 @@ The rest of these figures come from such a machine, where a walk takes about 4 n
 | 1,000,000 | 10 | Within 50% | 0.8 s | 280 MB | 1,225 | 580, 846 |
 | 1,000,000 | 1,000 | One at half speed | 20 s | 230 MB | 1,225 | 35, 61 |
 
-Each report costs a `pair_count`, and each pair of blocks that moves costs about 230 bytes. A plan has workers² / 2 of those, so **with over 10,000 workers, rebalance just some of them,** or a large move will run out of memory. Among a plan's first 100, the slowest rebalance of 1,000 workers that was measured took 0.6 s, and moved most of the pairs for a second time.
+Each report costs a `pair_count`, and each pair of blocks that moves costs about 230 bytes. A plan has workers² / 2 of those, so **with over 10,000 workers, rebalance just some of them.** A move that's too large isn't refused, and will run out of memory.
 
-Each rebalance can also cut a pair of blocks in two for every report, so later calls get slower. With 1,000 workers, every position at 0 and speeds within 50%, the thousandth takes 0.4 s, and the plan has then grown to some 270 MB. It's worse at the end of a job, when the cuts all fall in the same few blocks. Here all of the workers keep sharing one's last 10^13 pairs, with speeds within 10%, and slow/long_history.stet repeats any row:
+### Many rebalances
+This table, and the other times in this section, are from the slow machine. Among a plan's first 100, the slowest rebalance of 1,000 workers that was measured took 0.6 s, and moved most of the pairs for a second time.
+
+Each rebalance can cut a pair of blocks in two for every report, so later calls get slower. With 1,000 workers, every position at 0 and speeds within 50%, the thousandth takes 0.4 s, and the plan has then grown to some 270 MB. It's worse at the end of a job, when the cuts all fall in the same few blocks. In the table, all of the workers keep sharing one's last 10^13 pairs, with speeds within 10%, and slow/long_history.stet repeats any row.
 
 | Workers | Rebalances | The slowest | `owner` for those pairs | Memory |
 |-:|-:|-:|-:|-:|
@@ -318,7 +330,10 @@ Each rebalance can also cut a pair of blocks in two for every report, so later c
 | 1,000 | 100 | 0.1 s | 0.2 µs | 22 MB |
 | 1,000 | 1,000 | 1.7 s | 0.2 µs | 210 MB |
 
-Those ask for the same pairs' owners many times, and the first time can take about 1 µs. A machine that restarts repeats the whole history, which takes about 6 s for 100 such rebalances of 1,000 workers.
+The times for `owner` come from asking about the same pairs many times, and the first time can take about 1 µs. A machine that restarts repeats the whole history, which takes about 6 s for 100 of these rebalances of 1,000 workers.
+
+### Blocks that pile up
+A worker keeps every block that its walk reads, so blocks pile up over a job with many changes, and there's no limit on that. One job of 10,000,000 items and 1,000 workers had 1,000 evenly spaced dropouts, at the workers' true positions. Each worker came back 50 dropouts later, and every tenth dropout was followed by a rebalance with equal speeds. The survivors began with 39 of the 1,000 blocks, and ended with 106 on average and 192 at most, though 95% of the workers were always there.
 
 ## What's proved
 What's said of a plan holds for every plan that `Plan.new` returns, and after any mix of dropouts, rebalances and returns. It's about the walks that the plan gives now. A Walk that was made earlier may have pairs that are now somebody else's, so running workers also have to follow the steps above, which aren't proved.
