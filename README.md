@@ -336,7 +336,7 @@ The times for `owner` come from asking about the same pairs many times, and the 
 A worker keeps every block that its walk reads, so blocks pile up over a job with many changes, and there's no limit on that. One job of 10,000,000 items and 1,000 workers had 1,000 evenly spaced dropouts, at the workers' true positions. Each worker came back 50 dropouts later, and every tenth dropout was followed by a rebalance with equal speeds. The survivors began with 39 of the 1,000 blocks, and ended with 106 on average and 192 at most, though 95% of the workers were always there.
 
 ## What's proved
-What's said of a plan holds for every plan that `Plan.new` returns, and after any mix of dropouts, rebalances and returns. It's about the walks that the plan gives now. A Walk that was made earlier may have pairs that are now somebody else's, so running workers also have to follow the steps above, which aren't proved.
+Stet's prover has shown that these statements are true for every input. What's said of a plan holds for every plan that `Plan.new` returns, and after any mix of dropouts, rebalances and returns. It's about the walks that the plan gives now. A Walk that was made earlier may have pairs that are now somebody else's, so running workers also have to follow the steps in "Running a job", which aren't proved.
 
 **Pairs**
 - Every pair of distinct items is in exactly one worker's walk, once, and `owner` names that worker. The walks have nothing else.
@@ -375,14 +375,17 @@ What's said of a plan holds for every plan that `Plan.new` returns, and after an
 
 The proofs take Stet's standard library as given, and say nothing about time or running out of memory. Your own release proves again the ones that your calls rely on, which takes about half a minute the first time. slow/promises.stet shows how to build on them.
 
-**Checked by `Plan.new` on every call,** with a panic if a bug broke it: that the offsets cover every distance.
+That the offsets cover every distance is checked by `Plan.new` on every call, and it would panic if a bug broke that.
 
-**Only tested:**
-- That `Plan.new` returns for the other worker counts, which search for a cover. All of those are tried: the tests take every count up to 10,000, every allowed one of the form q² + q + 1, and a million.
-- That refusing a count takes next to no time or memory.
-- That every count with a perfect cover gets it, that the searched and the perfect covers are the smallest possible, that loads are even, and that heirs are chosen as described above, including which pairs count as inherited.
-- That a rebalance fetches few blocks.
-- That a rebalance of 1,000 workers takes under a second, and `owner` a few microseconds at most. test/rebalance_cost.sh tries large moves, and 100 rebalances at the end of a job with all kinds of speeds. It stretches its limits by the yardstick.
-- That the steps above leave one result for each pair. They're run in random orders, with workers that restart at any moment, messages that arrive late or twice, and lost or replaced machines that go on working, saving and reporting. The deciding machine never restarts in those tests.
-- That a program which imports the package can be released. test/importer.sh proves and runs the examples above in a project of its own, and checks what they print. slow/importer.sh releases them, and tries the proofs for each method alone. `stet test --scripts` doesn't run that one, so run it after a change.
-- That the same calls give the same plan, whatever the order of the reports, and from one version to the next. The tests compare with recorded results: the covers of the counts above, the heirs of some dropouts for each count from 4 to 200, a few mixes with rebalances and returns, and many rebalances at the end of a job. The compiler checks that `Plan.new`, `drop_out`, `rebalance` and `bring_back` read no clock, random source or other port.
+## What's only tested
+- `Plan.new` returns for the worker counts that search for a cover, which are those up to 64 and those of the form q² + q + 1. All of those are tried: the tests take every count up to 10,000, every allowed one of that form, and a million.
+- Refusing a count takes next to no time or memory.
+- Every count with a perfect cover gets it, and the searched and the perfect covers are the smallest possible.
+- Loads are even, and heirs are chosen as "How it works" says, including which pairs count as inherited.
+- A rebalance fetches few blocks.
+- A rebalance of 1,000 workers takes under a second, and `owner` a few microseconds at most. test/rebalance_cost.sh tries large moves, and 100 rebalances at the end of a job with all kinds of speeds. It stretches its limits by the yardstick. The other costs were only measured.
+- The steps in "Running a job" leave one result for each pair. They're run in random orders, with workers that restart at any moment, messages that arrive late or twice, and lost or replaced machines that go on working, saving and reporting. The deciding machine never restarts in those tests.
+- A program that imports the package can be released. test/importer.sh proves and runs the examples above in a project of its own, and checks what they print. slow/importer.sh releases them, and tries the proofs for each method alone. `stet test --scripts` doesn't run that one, so run it after a change.
+- The same calls give the same plan, whatever the order of the reports, and from one version to the next. The tests compare with recorded results: the covers of the counts above, the heirs of some dropouts for each count from 4 to 200, a few mixes with rebalances and returns, and many rebalances at the end of a job. The compiler checks that `Plan.new`, `drop_out`, `rebalance` and `bring_back` read no clock, random source or other port.
+
+To work on the package, start with AGENTS.md, which says what belongs in each folder.
