@@ -276,7 +276,7 @@ In a rebalance, the workers that gain pairs first take those whose blocks they h
 ## Costs
 Time and memory depend on the workers and the history, and not on the item count. Every machine that has the plan pays them.
 
-The times come from two machines. **The yardstick is a walk, which takes 2 ns a pair on the *fast machine*, and about 4 ns on the *slow machine*.** To try yours, add up the 45 million pairs of `Plan.new(300_000, 1000).walk(1)` in a program from `stet build`. The figures for memory are the most that you should need, and a plan in which many pairs have moved can take up to a quarter less.
+The times come from two machines. **The yardstick is a walk, which takes 2 ns a pair on the *fast machine*, and about 4 ns on the *slow machine*.** To try yours, add up the 45 million pairs of `Plan.new(300_000, 1000).walk(1)` in a program from `stet build`. The figures for memory hold on either machine, though a plan in which many pairs have moved can take up to a quarter less.
 
 ### Plans, dropouts and returns
 This table, and the other times in this section, are from the fast machine. There `owner` takes a microsecond or less.
