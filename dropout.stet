@@ -99,6 +99,10 @@ fn holders_of(ledger: Ledger, blocks: [Count]) -> Map<Count, Set<Count>> {
   claim heirs.are_workers(result, ledger.shares.size)
     and every block in blocks { result.has(block) }
 
+  // Most extra blocks aren't among these, and a flag says so sooner than the map does.
+  var is_wanted = List.filled(ledger.shares.size, false)
+  for block in blocks { is_wanted[block] = true }
+
   var holders = Map.of(blocks, block => (block, Set.of(ledger.layout.holders_of(block))))
   for worker, share in ledger.shares {
     // The prover only finds this by its longer search.
@@ -108,7 +112,7 @@ fn holders_of(ledger: Ledger, blocks: [Count]) -> Map<Count, Set<Count>> {
     for block in share.extra_blocks {
       invariant heirs.are_workers(holders, ledger.shares.size)
 
-      if edit holders.get(block) is some(workers) { workers.add(worker) }
+      if is_wanted[block] and edit holders.get(block) is some(workers) { workers.add(worker) }
     }
   }
 

@@ -101,10 +101,12 @@ fn Chooser.best_holder(self, run: LostRun) -> Count? {
 
   var best: Count? = none, best_rank = (false, 0)
   for side, block in run.blocks {
+    // Every worker that holds both blocks is among the holders of the first.
+    if best_rank.0 { break }
     holders_of_other = @holders[run.blocks[1 - side]]
     for worker in @holders[block] {
       if @room[worker] <= 0 { continue }
-      rank = (holders_of_other.has(worker), @room[worker])
+      rank = (side == 0 and holders_of_other.has(worker), @room[worker])
       if rank > best_rank { (best, best_rank) = (worker, rank) }
     }
   }

@@ -82,7 +82,7 @@ pub fn Ledger.inherited_pair_count(self, worker: Count) -> Int {
     invariant 0 <= count <= pairs_in(runs[..at]).size
 
     prove pairs_in(runs) == pairs_in(runs[..at]) + run.pairs() + pairs_in(runs[at + 1..])
-    if run.is_inherited { count += run.size() }
+    count += run.size() * Int(run.is_inherited)
   }
 
   count
