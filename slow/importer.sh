@@ -7,7 +7,7 @@
 # Run it from the package's folder. It takes about two minutes with an empty cache, so the gate
 # only runs the quick form in test/importer.sh.
 set -eu
-. test/support/importer.sh
+. test_support/importer.sh
 
 release_and_run() {
   stet release

@@ -3,7 +3,7 @@
 
 import allpairs { Pair, Plan }
 
-import ../test/support/workloads { positions_near_the_end, straggler_round }
+import ../test_support/workloads { positions_near_the_end, straggler_round }
 
 // The mean time that `owner` takes for the last pairs of the walks.
 fn owner_nanoseconds(plan: Plan) -> Int {

@@ -4,7 +4,7 @@
 import allpairs { Plan }
 import random
 
-import ../test/support/workloads { Speeds }
+import ../test_support/workloads { Speeds }
 
 fn main() -> u8 {
   [workers_arg, reporters_arg, speeds_arg, rounds_arg] = Env.args() else return usage()

@@ -5,7 +5,7 @@
 # what it calls, and the examples have a dropout, a rebalance and a return. This is the quick form
 # of slow/importer.sh, which tries every method.
 set -eu
-. test/support/importer.sh
+. test_support/importer.sh
 
 prove_and_run() {
   stet prove --thorough

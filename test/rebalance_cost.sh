@@ -1,9 +1,9 @@
 #!/bin/sh
-# Runs test/support/rebalance_cost.stet optimized, since it measures time.
+# Runs test_support/rebalance_cost.stet optimized, since it measures time.
 set -eu
 
 scratch=$(mktemp -d)
 trap 'rm -rf "$scratch"' EXIT
 
-stet build test/support/rebalance_cost.stet -o "$scratch/rebalance_cost"
+stet build test_support/rebalance_cost.stet -o "$scratch/rebalance_cost"
 "$scratch/rebalance_cost"

@@ -5,7 +5,7 @@
 import allpairs { Plan }
 import tasks
 
-import ../../covers/choose
+import ../covers/choose
 
 const orders_per_pin = 100
 

@@ -1,4 +1,4 @@
-// The reports that test/support/rebalance_cost.stet times, and that the programs in slow/ measure.
+// The reports that test_support/rebalance_cost.stet times, and that the programs in slow/ measure.
 
 import allpairs { Plan, Report }
 import random
